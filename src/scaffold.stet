@@ -1,0 +1,43 @@
+// What a job describes, once its repeats are written out: one run of bays and returns.
+
+pub type Metres = Decimal(3)
+
+pub const tube_thickness: Metres = 0.05
+pub const longest_tube: Metres = 6.4
+
+// No real scaffold comes near these two, so a job that passes one has a slip in it.
+pub const max_lifts = 1000
+pub const max_bays_and_returns = 100_000
+
+// A bay's length, the scaffold's width or a lift's height, between the centres of two tubes.
+pub type Span = Metres where tube_thickness <= it <= longest_tube
+pub type Lifts = Int where 1 <= it <= max_lifts
+
+// A range of bytes in the job's text.
+pub data Spot { start: Size, end: Size }
+
+// Why a job gets no parts list.
+pub data Mistake { spot: Spot, message: Text }
+
+pub type Turn = left | right
+
+// A square corner bay, as long as the scaffold is wide.
+pub data Return { turn: Turn, spot: Spot }
+
+pub data Bay {
+  length: Span,
+  lifts: Lifts,
+  corner: Return?,  // The return between this bay and the next, if the run turns there.
+  spot: Spot,
+}
+
+pub data Run {
+  width: Span,
+  lift_height: Span,
+  bays: List<Bay>,
+  close: Spot?,  // Where the job says that the run joins its own start.
+} where bays.size > 0 and (close is not none or bays[bays.size - 1].corner is none)
+
+pub fn Run.is_closed(self) -> Bool { @close is not none }
+
+pub fn Run.return_count(self) -> Int { @bays.count(bay => bay.corner is not none) }
