@@ -32,9 +32,26 @@ fn frames_after(bay: Bay) -> Int {
 }
 
 fn count_standards(run: Run) -> Map<Int, Int> {
+  // Every bay and corner bay has four standards, and wherever two of them meet they share two.
+  spec sections = run.bays.size + run.bays.count(bay => bay.corner is not none)
+  spec meetings = if run.close is none { sections - 1 } else { sections }
+  claim result.values().sum() == 4 * sections - 2 * meetings
+
+  // Each standard is as tall as the tallest bay that it carries.
+  claim every height: Int {
+    (result.get(height) else 0) == standards_of_height(run, run.bays.size, height)
+  }
+
   var standards = Map<Int, Int>()
   if not run.is_closed() { standards[run.bays[0].lifts] = 2 }
   for index, bay in run.bays {
+    invariant standards.values().sum()
+      == (if run.close is none { 2 } else { 0 })
+        + 2 * (index + run.bays[..index].count(done => done.corner is not none))
+    invariant every height: Int {
+      (standards.get(height) else 0) == standards_of_height(run, index, height)
+    }
+
     standards.get_or_insert(lifts_after(run, index), 0) += 2 * frames_after(bay)
   }
 
@@ -42,8 +59,17 @@ fn count_standards(run: Run) -> Map<Int, Int> {
 }
 
 fn count_ledgers(run: Run) -> Map<Metres, Int> {
+  // Every bay and corner bay has two ledgers of its own length at each lift.
+  claim every length: Metres {
+    (result.get(length) else 0) == ledgers_of_length(run, run.bays.size, length)
+  }
+
   var ledgers = Map<Metres, Int>()
   for index, bay in run.bays {
+    invariant every length: Metres {
+      (ledgers.get(length) else 0) == ledgers_of_length(run, index, length)
+    }
+
     ledgers.get_or_insert(bay.length, 0) += 2 * bay.lifts
     if bay.corner is not none {
       ledgers.get_or_insert(run.width, 0) += 2 * lifts_after(run, index)
@@ -54,7 +80,68 @@ fn count_ledgers(run: Run) -> Map<Metres, Int> {
 }
 
 fn count_transoms(run: Run) -> Int {
+  // Every bay and corner bay has two transoms at each lift, and one that two share counts once.
+  claim result
+    == range_list(0, run.bays.size).sum(at => transoms_apart(run, at) - transoms_shared(run, at))
+
   var transoms: Int = if run.is_closed() { 0 } else { run.bays[0].lifts }
-  for index, bay in run.bays { transoms += frames_after(bay) * lifts_after(run, index) }
+  for index, bay in run.bays {
+    // The transoms at the near end of the next bay are already counted.
+    invariant transoms
+      == range_list(0, index).sum(at => transoms_apart(run, at) - transoms_shared(run, at))
+        + lifts_of(run, index)
+        - lifts_of(run, run.bays.size)
+
+    transoms += frames_after(bay) * lifts_after(run, index)
+  }
+
   transoms
+}
+
+// The rest of this file defines the terms that the claims use.
+
+// One past the last bay is the first again if the run is closed, and otherwise bare ground.
+spec fn lifts_of(run: Run, index: Int) -> Int {
+  if run.bays.get(index) is some(bay) { return bay.lifts }
+  if run.close is none { 0 } else { run.bays[0].lifts }
+}
+
+spec fn taller_of_pair(run: Run, index: Int) -> Int {
+  max(lifts_of(run, index), lifts_of(run, index + 1))
+}
+
+spec fn turns_after(run: Run, index: Int) -> Bool {
+  run.bays.get(index) is some(bay) and bay.corner is not none
+}
+
+spec fn corner_lifts(run: Run, index: Int) -> Int {
+  if turns_after(run, index) { taller_of_pair(run, index) } else { 0 }
+}
+
+// Counts those at the run's start, and at the far ends of its first `done` bays.
+spec fn standards_of_height(run: Run, done: Int, height: Int) -> Int {
+  at_start = if run.close is none and lifts_of(run, 0) == height { 2 } else { 0 }
+  at_start + range_list(0, done).sum(at => {
+    if taller_of_pair(run, at) != height { 0 } else if turns_after(run, at) { 4 } else { 2 }
+  })
+}
+
+spec fn ledgers_of_length(run: Run, done: Int, length: Metres) -> Int {
+  range_list(0, done).sum(at => {
+    own = if run.bays.get(at) is some(bay) and bay.length == length { 2 * bay.lifts } else { 0 }
+    own + if run.width == length { 2 * corner_lifts(run, at) } else { 0 }
+  })
+}
+
+// What a bay, and any corner bay after it, would need if each stood alone.
+spec fn transoms_apart(run: Run, index: Int) -> Int {
+  2 * lifts_of(run, index) + 2 * corner_lifts(run, index)
+}
+
+// Two neighbours share a transom at each lift that both reach.
+spec fn transoms_shared(run: Run, index: Int) -> Int {
+  own = lifts_of(run, index)
+  next = lifts_of(run, index + 1)
+  corner = corner_lifts(run, index)
+  if turns_after(run, index) { min(own, corner) + min(corner, next) } else { min(own, next) }
 }
