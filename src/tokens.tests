@@ -1,0 +1,25 @@
+fn texts(job: Str) -> List<Text> {
+  var tokens = Tokens(job), found = List<Text>()
+  while tokens.next.kind != :end_of_job { found.push(tokens.advance().text) }
+  found
+}
+
+expect texts("3x(2.4@4L)") == ["3", "x", "(", "2.4", "@", "4", "L", ")"]
+expect texts(" lift-height\t-2 ×") == ["lift-height", "-", "2", "×"]
+
+test "a comment ends with its line" {
+  expect texts("1 # café 2{each("\n", "\r\n", "\r")}# more\n3 # last") == ["1", "3"]
+  expect texts("1 # note\u{2028}3") == ["1", "\u{2028}", "3"]
+}
+
+test "the end of the job is just after its last token" {
+  var tokens = Tokens("12  # note\n")
+  _ = tokens.advance()
+  expect tokens.next.spot == Spot { start: 2, end: 2 }
+}
+
+test "any token can be named in a message" {
+  expect Tokens("").next.description() == "the end of the job"
+  expect Tokens("\u{1b}").next.description() == "the character U+001B"
+  expect Tokens("a".repeat(99)).next.description() == "`{"a".repeat(30)}...`"
+}
