@@ -1,0 +1,132 @@
+// Reads the notation, which README.md describes.
+//
+//     job     = setting* step+ "close"?
+//     setting = ("width" | "lift-height") metres
+//     step    = bay | "L" | "R"
+//     bay     = metres "@" lifts
+import ./scaffold { Bay, Lifts, Metres, Mistake, Return, Run, Span, Spot, Turn }
+import ./tokens { Token, Tokens }
+
+const default_width: Span = 1.2
+const default_lift_height: Span = 2
+
+type Step = bay(Bay) | corner(Return)
+
+pub fn read(job: Str) -> Run {
+  var input = Tokens(job), width: Span? = none, lift_height: Span? = none
+  while is_setting(input.next) {
+    name = input.advance()
+    edit setting = if name.reads("width") { width } else { lift_height }
+    if setting is not none { fail name.mistake("`{name.text}` is already set") }
+    setting = read_span(input.advance(), "the {name.text.lower_ascii()}")
+  }
+
+  steps = read_steps(edit input)
+  if steps.is_empty() { fail input.next.unexpected("a bay, such as `2.4@3`") }
+
+  last = input.advance()
+  if input.next.kind != :end_of_job { fail input.next.mistake("nothing may follow `close`") }
+  close: Spot? = if last.reads("close") { last.spot } else { none }
+
+  bays = attach_returns(steps)
+  if close is none and bays[bays.size - 1].corner is some(corner) {
+    fail Mistake { spot: corner.spot, message: "a return needs a bay or `close` after it" }
+  }
+
+  Run {
+    width: width else default_width,
+    lift_height: lift_height else default_lift_height,
+    bays,
+    close,
+  }
+}
+
+fn is_setting(token: Token) -> Bool { token.reads("width") or token.reads("lift-height") }
+
+fn turn_of(token: Token) -> Turn? {
+  if token.reads("L") { :left } else if token.reads("R") { :right } else { none }
+}
+
+// Stops before `close` or the end of the job.
+fn read_steps(edit input: Tokens) -> List<Step> {
+  var steps = List<Step>()
+  while input.next.kind != :end_of_job and not input.next.reads("close") {
+    token = input.advance()
+    if turn_of(token) is some(turn) {
+      steps.push(:corner(Return { turn, spot: token.spot }))
+    } else if is_setting(token) {
+      fail token.mistake("`{token.text}` applies to the whole run, so it goes before the first bay")
+    } else if token.kind != :number {
+      fail token.unexpected("a bay such as `2.4@3`, `L`, `R` or `close`")
+    } else {
+      steps.push(:bay(read_bay(token, edit input)))
+    }
+
+    if steps.size > scaffold.max_bays_and_returns { fail too_many_steps(token) }
+  }
+
+  steps
+}
+
+fn too_many_steps(token: Token) -> Mistake {
+  limit = scaffold.max_bays_and_returns.with_commas()
+  token.mistake("this takes the run past {limit} bays and returns")
+}
+
+fn read_bay(first: Token, edit input: Tokens) -> Bay {
+  if not input.eat("@") {
+    fail first.mistake("a bay needs a length, `@` and its lifts, as in `2.4@3`")
+  }
+
+  length = read_span(first, "a bay's length")
+  last = input.advance()
+  lifts = Lifts.of(read_count(last, "lifts"))
+    else fail last.mistake("a bay can't have more than {scaffold.max_lifts.with_commas()} lifts")
+  Bay { length, lifts, corner: none, spot: Spot { start: first.spot.start, end: last.spot.end } }
+}
+
+fn read_span(token: Token, name: Str) -> Span {
+  metres =
+    Metres.read(token.text) else fail token.unexpected("{name} in metres, with up to 3 decimals")
+  Span.of(metres) else {
+    shortest = scaffold.metres_text(scaffold.tube_thickness)
+    longest = scaffold.metres_text(scaffold.longest_tube)
+    fail token.mistake(
+      "{name} must be from {shortest} (a tube's thickness) to {longest} (the longest tube)"
+    )
+  }
+}
+
+fn read_count(token: Token, things: Str) -> Int {
+  if token.kind != :number or token.text.has('.') {
+    fail token.unexpected("a whole number of {things}")
+  }
+
+  count = token.text.to_int() else fail token.mistake("that's far too many {things}")
+  if count < 1 {
+    fail token.mistake("the number of {things} must be at least 1")
+  }
+
+  count
+}
+
+fn attach_returns(steps: [Step]) -> List<Bay> {
+  var bays = List<Bay>()
+  for step in steps {
+    match step {
+      :bay(bay) => bays.push(bay)
+      :corner(corner) => {
+        spot = corner.spot
+        edit before = bays.last()
+          else fail Mistake { spot, message: "a return needs a bay before it" }
+        if before.corner is not none {
+          fail Mistake { spot, message: "two returns need a bay between them" }
+        }
+
+        before.corner = corner
+      }
+    }
+  }
+
+  bays
+}
