@@ -2,7 +2,7 @@
 //
 //     job     = setting* step+ "close"?
 //     setting = ("width" | "lift-height") metres
-//     step    = bay | "L" | "R"
+//     step    = bay | "L" | "R" | count "x" bay | count "x" "(" step+ ")"
 //     bay     = metres "@" lifts
 import ./scaffold { Bay, Lifts, Metres, Mistake, Return, Run, Span, Spot, Turn }
 import ./tokens { Token, Tokens }
@@ -47,17 +47,35 @@ fn turn_of(token: Token) -> Turn? {
   if token.reads("L") { :left } else if token.reads("R") { :right } else { none }
 }
 
-// Stops before `close` or the end of the job.
+// A repeat whose `)` hasn't come yet.
+data Group { count: Token, times: Int, bracket: Token, first_step: Size }
+
+// Writes out every repeat, and stops before `close` or the end of the job.
 fn read_steps(edit input: Tokens) -> List<Step> {
-  var steps = List<Step>()
+  var steps = List<Step>(), groups = List<Group>()
   while input.next.kind != :end_of_job and not input.next.reads("close") {
     token = input.advance()
     if turn_of(token) is some(turn) {
       steps.push(:corner(Return { turn, spot: token.spot }))
-    } else if is_setting(token) {
-      fail token.mistake("`{token.text}` applies to the whole run, so it goes before the first bay")
+    } else if token.reads(")") {
+      group = groups.pop() else fail token.mistake("this `)` has no `(` before it")
+      if steps.size == group.first_step {
+        fail group.bracket.mistake("there's nothing here to repeat")
+      }
+
+      repeat(edit steps, group.first_step, group.times, group.count)
     } else if token.kind != :number {
-      fail token.unexpected("a bay such as `2.4@3`, `L`, `R` or `close`")
+      fail out_of_place(token)
+    } else if input.eat("x") {
+      times = read_count(token, "repeats")
+      if input.next.reads("(") {
+        groups.push(Group { count: token, times, bracket: input.advance(), first_step: steps.size })
+      } else {
+        first = input.advance()
+        if first.kind != :number { fail first.unexpected("a bay or `(` after `x`") }
+        steps.push(:bay(read_bay(first, edit input)))
+        repeat(edit steps, steps.size - 1, times, token)
+      }
     } else {
       steps.push(:bay(read_bay(token, edit input)))
     }
@@ -65,7 +83,32 @@ fn read_steps(edit input: Tokens) -> List<Step> {
     if steps.size > scaffold.max_bays_and_returns { fail too_many_steps(token) }
   }
 
+  if groups.last() is some(group) {
+    before = if input.next.reads("close") { " before `close`" } else { "" }
+    fail group.bracket.mistake("this `(` needs a `)`{before}")
+  }
+
   steps
+}
+
+fn out_of_place(token: Token) -> Mistake {
+  if is_setting(token) {
+    token.mistake("`{token.text}` applies to the whole run, so it goes before the first bay")
+  } else if token.reads("(") {
+    token.mistake("brackets need a count before them, as in `2x(2.4@3 L)`")
+  } else {
+    token.unexpected("a bay such as `2.4@3`, `L`, `R` or `close`")
+  }
+}
+
+// Makes the steps from `first` onward appear `times` times in all.
+fn repeat(edit steps: List<Step>, first: Size, times: Int, count: Token) {
+  require first < steps.size and times >= 1
+
+  period = steps.size - first
+  room = scaffold.max_bays_and_returns - steps.size
+  if times - 1 > room / period { fail too_many_steps(count) }
+  for index in first..first + (times - 1) * period { steps.push(steps[index]) }
 }
 
 fn too_many_steps(token: Token) -> Mistake {

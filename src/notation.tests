@@ -64,3 +64,35 @@ test "returns and close out of place" {
   expect outcome("2@1 close 2@1") == "2@1 close [2]@1: nothing may follow `close`"
   expect outcome("close").starts_with("[close]: expected a bay")
 }
+
+test "repeats" {
+  expect outcome("1@1 3x2.4@2") == "1@1 2.4@2 2.4@2 2.4@2"
+  expect outcome("2 X (2x2@1 3@2 L) 1x1@1") == "2@1 2@1 3@2 L 2@1 2@1 3@2 L 1@1"
+  expect outcome("1@1 2x(L 2x(2@1 3@1))") == "1@1 L 2@1 3@1 2@1 3@1 L 2@1 3@1 2@1 3@1"
+}
+
+test "mistakes in a repeat" {
+  expect outcome("0x2@1") == "[0]x2@1: the number of repeats must be at least 1"
+  expect outcome("2.4x3@1") == "[2.4]x3@1: expected a whole number of repeats, but found `2.4`"
+  expect outcome("2x L") == "2x [L]: expected a bay or `(` after `x`, but found `L`"
+  expect outcome("1@1 2x()") == "1@1 2x[(]): there's nothing here to repeat"
+  expect outcome("2x(2x(2@1)") == "2x[(]2x(2@1): this `(` needs a `)`"
+  expect outcome("4x(2@1 L close)") == "4x[(]2@1 L close): this `(` needs a `)` before `close`"
+  expect outcome("2@1)") == "2@1[)]: this `)` has no `(` before it"
+  expect outcome("(2@1)x2").starts_with("[(]2@1)x2: brackets need a count before them")
+  expect outcome("2@3x2").starts_with("2@3[x]2: expected a bay")
+  expect outcome("1@1 2x(L 2@1 R) 1@1")
+    == "1@1 2x([L] 2@1 R) 1@1: two returns need a bay between them"
+}
+
+test "a run is refused as soon as it's too long" {
+  too_long = ": this takes the run past 100,000 bays and returns"
+  expect read("100x(1000x2@1)").bays.size == 100_000
+  expect outcome("100001x2@1") == "[100001]x2@1{too_long}"
+  expect outcome("100000x2@1 L 2@1") == "100000x2@1 [L] 2@1{too_long}"
+  expect outcome("{Int.max_value()}x(9x2@1)") == "[{Int.max_value()}]x(9x2@1){too_long}"
+}
+
+test "brackets nest to any depth" {
+  expect outcome("1x(".repeat(5000) + "2@1" + ")".repeat(5000)) == "2@1"
+}
