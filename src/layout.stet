@@ -1,0 +1,183 @@
+// Lays a run out on the ground, to check that it could be built. The first bay heads east, and its
+// first left-hand standard is the origin.
+import ./scaffold { Metres, Mistake, Run, Spot, Turn, metres_text, tube_thickness }
+
+table Heading | eastward: Int | northward: Int {
+  east        | 1             | 0
+  north       | 0             | 1
+  west        | -1            | 0
+  south       | 0             | -1
+}
+
+fn Heading.turned(self, turn: Turn) -> Heading {
+  quarters = match turn {
+    :left => 1
+    :right => 3
+  }
+
+  Heading.all[(Int(self) + quarters) % 4]
+}
+
+data Point { east: Metres, north: Metres }
+
+fn Point.moved(self, heading: Heading, distance: Metres) -> Point {
+  Point { east: @east + distance * heading.eastward, north: @north + distance * heading.northward }
+}
+
+// A pair of standards across the run, given by the left one.
+data Frame { left: Point, heading: Heading }
+
+const first_frame = Frame { left: Point { east: 0, north: 0 }, heading: :east }
+
+// The far right standard of a bay that begins at this frame.
+fn Frame.far_right(self, length: Metres, width: Metres) -> Point {
+  @left.moved(@heading, length).moved(@heading.turned(:right), width)
+}
+
+// A return swings the frame about its inner standard.
+fn Frame.after_return(self, turn: Turn, width: Metres) -> Frame {
+  left = match turn {
+    :left => @left
+    :right => @far_right(width, width)
+  }
+
+  Frame { left, heading: @heading.turned(turn) }
+}
+
+data Footprint { west: Metres, east: Metres, south: Metres, north: Metres }
+
+fn Frame.footprint(self, length: Metres, width: Metres) -> Footprint {
+  far = @far_right(length, width)
+  Footprint {
+    west: min(@left.east, far.east),
+    east: max(@left.east, far.east),
+    south: min(@left.north, far.north),
+    north: max(@left.north, far.north),
+  }
+}
+
+// Footprints run through the centres of tubes, so they need a tube's thickness between them.
+fn are_clear(a: Footprint, b: Footprint) -> Bool {
+  a.east + tube_thickness <= b.west
+    or b.east + tube_thickness <= a.west
+    or a.north + tube_thickness <= b.south
+    or b.north + tube_thickness <= a.south
+}
+
+// A bay, or the corner bay after it.
+data Section { footprint: Footprint, is_corner: Bool, bay_number: Int, spot: Spot }
+
+fn Section.name(self) -> Text {
+  if @is_corner { "the return after bay {@bay_number}" } else { "bay {@bay_number}" }
+}
+
+data Plan { sections: List<Section>, last_frame: Frame, is_closed: Bool }
+
+fn lay_out(run: Run) -> Plan {
+  var sections = List<Section>(), frame = first_frame
+  for index, bay in run.bays {
+    bay_number = index + 1
+    footprint = frame.footprint(bay.length, run.width)
+    sections.push(Section { footprint, is_corner: false, bay_number, spot: bay.spot })
+    frame.left = frame.left.moved(frame.heading, bay.length)
+    if bay.corner is some(corner) {
+      square = frame.footprint(run.width, run.width)
+      sections.push(Section { footprint: square, is_corner: true, bay_number, spot: corner.spot })
+      frame = frame.after_return(corner.turn, run.width)
+    }
+  }
+
+  Plan { sections, last_frame: frame, is_closed: run.is_closed() }
+}
+
+// Sections share standards if they're consecutive, or have only a corner bay between them.
+fn Plan.adjoin(self, earlier: Size, later: Size) -> Bool {
+  require earlier < later < @sections.size
+
+  forward = later - earlier
+  if forward == 1 or (forward == 2 and @sections[earlier + 1].is_corner) { return true }
+
+  around = @sections.size - forward
+  @is_closed
+    and (around == 1 or (around == 2 and @sections[(later + 1) % @sections.size].is_corner))
+}
+
+spec fn Plan.clash(self, earlier: Int, later: Int) -> Bool {
+  0 <= earlier < later < @sections.size
+    and not are_clear(@sections[earlier].footprint, @sections[later].footprint)
+    and not @adjoin(earlier, later)
+}
+
+spec fn Plan.has_no_clash(self) -> Bool {
+  every later in 0..@sections.size {
+    every earlier in 0..later { not @clash(earlier, later) }
+  }
+}
+
+// Finds the first section that runs into an earlier one, and returns the earlier one first.
+fn Plan.find_clash(self) -> (Size, Size)? {
+  claim if result is some((hit, hitting)) { @clash(hit, hitting) }
+  claim (result is none) == @has_no_clash()
+
+  for later, section in @sections {
+    for earlier in 0..later {
+      if not are_clear(@sections[earlier].footprint, section.footprint)
+          and not @adjoin(earlier, later) {
+        return (earlier, later)
+      }
+    }
+  }
+
+  none
+}
+
+// Fails with a Mistake if the run couldn't be built as it's written.
+pub fn check(run: Run) {
+  spec laid = lay_out(run)
+  claim succeeds == (laid.has_no_clash() and (run.close is none or laid.last_frame == first_frame))
+
+  plan = lay_out(run)
+  if run.close is some(spot) and plan.last_frame != first_frame {
+    fail Mistake { spot, message: "the run doesn't close: {why_not_closed(run, plan.last_frame)}" }
+  }
+
+  if plan.find_clash() is some((earlier, later)) {
+    var message = "{plan.sections[later].name()} runs into {plan.sections[earlier].name()}"
+    if not run.is_closed() and closing_words(run, plan.last_frame) is some(words) {
+      message += "; if the run joins its start, end it with `{words}`"
+    }
+
+    fail Mistake { spot: plan.sections[later].spot, message }
+  }
+}
+
+// What could be written after the last bay to bring the run exactly to its start.
+fn closing_words(run: Run, last: Frame) -> Text? {
+  if run.bays[run.bays.size - 1].corner is not none { return none }
+  if last == first_frame { return "close" }
+  if last.after_return(:left, run.width) == first_frame { return "L close" }
+  if last.after_return(:right, run.width) == first_frame { return "R close" }
+  none
+}
+
+fn why_not_closed(run: Run, last: Frame) -> Text {
+  if closing_words(run, last) is some(words) { return "it needs a last return, as in `{words}`" }
+
+  lefts = run.bays.count(bay => bay.corner is some(corner) and corner.turn == :left)
+  rights = run.return_count() - lefts
+  if (lefts - rights).abs() != 4 {
+    return "it has {lefts} L and {rights} R, and going round takes exactly four more of one"
+  }
+
+  var gaps = List<Text>()
+  Point { east, north } = last.left
+  if east != 0 {
+    gaps.push("{metres_text(east.abs())} {if east > 0 { "ahead of" } else { "behind" }}")
+  }
+
+  if north != 0 {
+    gaps.push("{metres_text(north.abs())} {if north > 0 { "left of" } else { "right of" }}")
+  }
+
+  "it ends {gaps.join(" and ")} its start, as you face along the first bay"
+}

@@ -1,0 +1,50 @@
+import ./notation
+import ./pointing { pointed }
+
+fn outcome(job: Str) -> Text {
+  check(notation.read(job)) catch mistake { return pointed(job, mistake) }
+  "ok"
+}
+
+test "open runs that can be built" {
+  expect outcome("2@1") == "ok"
+  expect outcome("2@1 L 2@1 R 2@1 R 1@1") == "ok"
+  expect outcome("3x0.05@1") == "ok"
+}
+
+test "a run closes either way round, at a corner or along a wall" {
+  (turn, back) = each(("L", "R"), ("R", "L"))
+  expect outcome("2x(3x2.4@2 {turn} 1.8@1 {turn}) close") == "ok"
+  expect outcome("0.1@1 {turn} 3x(0.3@1 {turn}) 0.2@1 close") == "ok"
+
+  // An L-shaped building. The corner bay in its inside corner takes 1.2 m of each wall.
+  expect outcome("6@1 {turn} 3@1 {turn} 1.8@1 {back} 1.8@1 {turn} 3@1 {turn} 6@1 {turn} close")
+    == "ok"
+}
+
+test "a run that doesn't close is told why" {
+  expect outcome("2@1 close")
+    == "2@1 [close]: the run doesn't close: it has 0 L and 0 R, and going round takes exactly four more of one"
+  expect outcome("3x(2@1 R) 2@1 close").ends_with("it needs a last return, as in `R close`")
+  expect outcome("2.001@1 L 3x(2@1 L) close").contains("it ends 0.001 m ahead of its start")
+  expect outcome("2@1 L 2@1 L 2.5@1 L 3@1 L close")
+    .contains("it ends 0.5 m behind and 1 m right of its start")
+}
+
+test "a run can't cross itself" {
+  expect outcome("6@1 L 2@1 L 2@1 L 6@1") == "6@1 L 2@1 L 2@1 L [6@1]: bay 4 runs into bay 1"
+  expect outcome("6@1 L 2@1 L 2@1 L 1@1 R 1@1")
+    == "6@1 L 2@1 L 2@1 L 1@1 [R] 1@1: the return after bay 4 runs into bay 1"
+  expect outcome("8x(2@1 L) close").ends_with("runs into bay 1")
+}
+
+test "a run that passes itself leaves room for the tubes" {
+  expect outcome("6@1 L 2@1 L 2@1 L 1.95@1") == "ok"
+  expect outcome("6@1 L 2@1 L 2@1 L {each("1.951", "2")}@1").ends_with("bay 4 runs into bay 1")
+}
+
+test "a run that meets its start has to say so" {
+  expect outcome("3x(2@1 L) 2@1")
+    == "3x(2@1 L) [2@1]: bay 4 runs into bay 1; if the run joins its start, end it with `L close`"
+  expect outcome("1@1 L 3x(2@1 L) 1@1").ends_with("end it with `close`")
+}
