@@ -1,0 +1,65 @@
+// Writes what the scaffolder reads: a parts list, or a mistake with its place in the job.
+import printf
+import unicode
+import ./parts { Parts }
+import ./scaffold { Mistake, Run, Spot, metres_text }
+
+// The heading and the totals say how the job was understood, so that a slip is easier to see.
+pub fn parts_list(run: Run, counted: Parts) -> Text {
+  var rows: List<List<Text>> = [["Qty", "Part", "Size"]]
+  for (lifts, quantity) in largest_first(counted.standards) {
+    size = "{metres_text(run.lift_height * lifts)} ({lifts.with_noun("lift", "lifts")})"
+    rows.push(["{quantity}", "standard", size])
+  }
+
+  for (length, quantity) in largest_first(counted.ledgers) {
+    rows.push(["{quantity}", "ledger", metres_text(length)])
+  }
+
+  rows.push(["{counted.transoms}", "transom", metres_text(run.width)])
+  "{heading(run)}\n\n{unicode.format_table(rows, [:right])}\n{totals(counted)}\n"
+}
+
+fn largest_first<K: Key + Ordered + Copy>(quantities: Map<K, Int>) -> List<(K, Int)> {
+  quantities.map((size, quantity) => (size, quantity)).sorted().reversed()
+}
+
+fn heading(run: Run) -> Text {
+  shape = if run.is_closed() { "Closed" } else { "Open" }
+  bays = run.bays.size.with_noun("bay", "bays")
+  returns = run.return_count().with_noun("return", "returns")
+  sizes = "{metres_text(run.width)} wide, in {metres_text(run.lift_height)} lifts"
+  "{shape} run of {bays} and {returns}, {sizes}"
+}
+
+fn totals(counted: Parts) -> Text {
+  standards = counted.standards.values().sum()
+  ledgers = counted.ledgers.values().sum()
+  "Total: {standards} standards, {ledgers} ledgers, {counted.transoms} transoms"
+}
+
+// How much of a long line is shown on each side of a mistake's start.
+const context_bytes = 60
+
+// Names the line and column, and then shows that line with the spot underlined.
+pub fn explanation(mistake: Mistake, source_name: Str, job: Str) -> Text {
+  Spot { start, end } = mistake.spot
+  above = job[..start].replace("\r\n", "\n").replace("\r", "\n")
+  line_number = above.count("\n") + 1
+
+  // Anything but ASCII is itself a mistake, so up to the spot a byte is a column.
+  before = if above.find_last('\n') is some(at) { above[at + 1..] } else { above[..] }
+  after = job[start..].cut('\n').0.cut('\r').0
+  shown_before =
+    (if before.size > context_bytes { "..." } else { "" }) + before.last_bytes(context_bytes)
+  shown_after = after.first_bytes(context_bytes)
+    + if after.size > context_bytes { "..." } else { "" }
+  carets = max(1, job[start..min(end, start + after.first_bytes(context_bytes).size)].char_count())
+
+  lines = [
+    "{source_name}:{line_number}:{before.size + 1}: error: {mistake.message}",
+    "  {shown_before}{shown_after}",
+    "  {" ".repeat(shown_before.size)}{"^".repeat(carets)}",
+  ]
+  lines.map(line => printf.replace_control_chars(line.replace("\t", " "))).join("\n")
+}
