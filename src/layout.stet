@@ -56,6 +56,17 @@ fn Frame.footprint(self, length: Metres, width: Metres) -> Footprint {
   }
 }
 
+spec fn Footprint.covers(self, other: Footprint) -> Bool {
+  @west <= other.west and other.east <= @east and @south <= other.south and other.north <= @north
+}
+
+fn Footprint.grow_to_cover(edit self, other: Footprint) {
+  @west = min(@west, other.west)
+  @east = max(@east, other.east)
+  @south = min(@south, other.south)
+  @north = max(@north, other.north)
+}
+
 // Footprints run through the centres of tubes, so they need a tube's thickness between them.
 fn are_clear(a: Footprint, b: Footprint) -> Bool {
   a.east + tube_thickness <= b.west
@@ -114,17 +125,41 @@ spec fn Plan.has_no_clash(self) -> Bool {
   }
 }
 
+const stretch_size = 256
+
 // Finds the first section that runs into an earlier one, and returns the earlier one first.
 fn Plan.find_clash(self) -> (Size, Size)? {
   claim if result is some((hit, hitting)) { @clash(hit, hitting) }
   claim (result is none) == @has_no_clash()
 
+  // Consecutive sections lie close together, so one outline rules out a whole stretch of them.
+  var outlines = List<Footprint>()
   for later, section in @sections {
-    for earlier in 0..later {
-      if not are_clear(@sections[earlier].footprint, section.footprint)
-          and not @adjoin(earlier, later) {
-        return (earlier, later)
+    invariant outlines.size == later.ceil_div(stretch_size)
+    invariant every done in 0..later {
+      outlines[done / stretch_size].covers(@sections[done].footprint)
+    }
+
+    invariant every done in 0..later {
+      every hit in 0..done { not @clash(hit, done) }
+    }
+
+    for stretch, outline in outlines {
+      invariant every hit in 0..stretch * stretch_size { not @clash(hit, later) }
+
+      if are_clear(outline, section.footprint) { continue }
+      for earlier in stretch * stretch_size..min((stretch + 1) * stretch_size, later) {
+        invariant every hit in 0..earlier { not @clash(hit, later) }
+
+        if are_clear(@sections[earlier].footprint, section.footprint) { continue }
+        if not @adjoin(earlier, later) { return (earlier, later) }
       }
+    }
+
+    if later % stretch_size == 0 {
+      outlines.push(section.footprint)
+    } else {
+      outlines[later / stretch_size].grow_to_cover(section.footprint)
     }
   }
 

@@ -48,3 +48,9 @@ test "a run that meets its start has to say so" {
     == "3x(2@1 L) [2@1]: bay 4 runs into bay 1; if the run joins its start, end it with `L close`"
   expect outcome("1@1 L 3x(2@1 L) 1@1").ends_with("end it with `close`")
 }
+
+test "a bay is hit however far back it is" {
+  hit = each(1, 256, 257, 512, 513, 599)
+  expect outcome("width 1 600x3@1 L 1@1 L {600 - hit}x3@1 1@1 L 2@1")
+    .ends_with("runs into bay {hit}")
+}
