@@ -1,5 +1,6 @@
 // These tests run the real main on a simulated machine.
 import server/scenarios { CommandResult, run_command, start_command, write_file }
+import ./model { Leg, Small, Way }
 
 fn with_tool(scene: fn()) {
   scenarios.run(
@@ -84,4 +85,79 @@ test "a damaged job gets a list or an explanation" (changes: List<(u8, u8?)>) {
     lines = report.explanation(mistake, "job", job).lines().map(line => "{line}")
     expect lines.size == 3 and lines[2].ends_with("^")
   }
+}
+
+fn written(legs: [Leg]) -> Text {
+  legs
+    .map(leg => {
+      turn = match leg.then {
+        :straight => ""
+        :left => " L"
+        :right => " R"
+      }
+
+      "{leg.length}@{leg.lifts}{turn}"
+    })
+    .join(" ")
+}
+
+// Reads the rows back from the printed list, or returns none if the job is refused.
+fn listed_quantities(job: Str) -> Map<(Text, Int), Int>? {
+  list = parts_list_for(job) catch _ { return none }
+  var found = Map<(Text, Int), Int>()
+  for line in list.lines() {
+    [quantity, name, metres, "m", ..] = line.words().list() else continue
+    size = metres.to_int() else panic("the model's sizes are whole metres")
+    found[(name, size)] = quantity.to_int() else panic("a row begins with its quantity")
+  }
+
+  found
+}
+
+test "any run matches the model" (legs: List<Leg>, last: Leg, width: Small) {
+  is_closed = each(false, true)
+  run = legs + [Leg { ..last, then: if is_closed { last.then } else { :straight } }]
+  job = "width {width} {written(run)} {if is_closed { "close" } else { "" }}"
+  expect listed_quantities(job) == model.quantities(run, width, is_closed)
+}
+
+// A path that ends facing backward comes home if it's repeated, though it may cross itself.
+test "a run that comes back to its start matches the model" (
+  legs: List<Leg>,
+  filler: Leg,
+  width: Small,
+  start: u8,
+) {
+  way = each(Way.left, Way.right)
+  var path = copy legs
+  while (path.count(leg => leg.then == :left) - path.count(leg => leg.then == :right)).floor_mod(4)
+      != 2 {
+    path.push(Leg { ..filler, then: way })
+  }
+
+  first = Int(start) % path.size
+  half = path[first..] + path[..first]
+  job = "width {width} 2x({written(half)})"
+  expect listed_quantities("{job} close") == model.quantities(half + half, width, true)
+  expect listed_quantities(job) is none
+}
+
+test "every way to turn six bays matches the model" {
+  var built = 0, refused = 0
+  for code in 0..729 {
+    legs = List.filled_by(6, at => Leg {
+      length: 1,
+      lifts: 1 + at % 4,
+      then: Way.all[code / 3.pow(at) % 3],
+    })
+
+    is_closed = legs[5].then != :straight
+    listed = listed_quantities("width 1 {written(legs)} {if is_closed { "close" } else { "" }}")
+    expect listed == model.quantities(legs, 1, is_closed)
+    if is_closed and listed is not none { built += 1 }
+    if not is_closed and listed is none { refused += 1 }
+  }
+
+  expect built == 4  // A rectangle of two bays by one, begun on either side, going either way.
+  expect refused > 0
 }
