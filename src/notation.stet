@@ -118,6 +118,12 @@ fn too_many_steps(token: Token) -> Mistake {
 
 fn read_bay(first: Token, edit input: Tokens) -> Bay {
   if not input.eat("@") {
+    // In `2.4m@3` the fault is what touches the number, but in `3 2.4@2` it's the lone number.
+    is_touching = input.next.kind != :end_of_job and input.next.spot.start == first.spot.end
+    if is_touching {
+      fail input.next.unexpected("`@` as in `2.4@3`, or `x` as in `4x2.4@3`")
+    }
+
     fail first.mistake("a bay needs a length, `@` and its lifts, as in `2.4@3`")
   }
 

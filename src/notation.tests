@@ -38,7 +38,11 @@ test "mistakes in settings" {
 test "mistakes in a bay" {
   expect outcome("") == "[]: expected a bay, such as `2.4@3`, but found the end of the job"
   expect outcome("3 2.4@2") == "[3] 2.4@2: a bay needs a length, `@` and its lifts, as in `2.4@3`"
-  expect outcome("2,4@2").starts_with("[2],4@2: a bay needs")
+  expect outcome("2.4").starts_with("[2.4]: a bay needs")
+  expect outcome("2,4@2")
+    == "2[,]4@2: expected `@` as in `2.4@3`, or `x` as in `4x2.4@3`, but found `,`"
+  expect outcome("2.4m@3").starts_with("2.4[m]@3: expected `@`")
+  expect outcome("3×2@1").starts_with("3[×]2@1: expected `@`")
   expect outcome("2@0") == "2@[0]: the number of lifts must be at least 1"
   expect outcome("2@1.5") == "2@[1.5]: expected a whole number of lifts, but found `1.5`"
   expect outcome("2@1001") == "2@[1001]: a bay can't have more than 1,000 lifts"
