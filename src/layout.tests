@@ -43,6 +43,15 @@ test "a run that passes itself leaves room for the tubes" {
   expect outcome("6@1 L 2@1 L 2@1 L {each("1.951", "2")}@1").ends_with("bay 4 runs into bay 1")
 }
 
+test "the same room is needed whichever way the run faces" {
+  // Between them, these bring the last bay in from each of the four sides.
+  lead = each("", "6@1 L ", "6@1 R ")
+  turn = each("L", "R")
+  hook = "{lead}6@1 {turn} 2@1 {turn} 2@1 {turn}"
+  expect outcome("{hook} 1.95@1") == "ok"
+  expect outcome("{hook} 1.951@1").contains("[1.951@1]: bay")
+}
+
 test "a run that meets its start has to say so" {
   expect outcome("3x(2@1 L) 2@1")
     == "3x(2@1 L) [2@1]: bay 4 runs into bay 1; if the run joins its start, end it with `L close`"

@@ -1,6 +1,6 @@
 // These tests run the real main on a simulated machine.
 import server/scenarios { CommandResult, run_command, start_command, write_file }
-import ./model { Leg, Small, Way }
+import ./model { Job, Leg, Millimetres, Small, Way, in_metres }
 
 fn with_tool(scene: fn()) {
   scenarios.run(
@@ -96,68 +96,116 @@ fn written(legs: [Leg]) -> Text {
         :right => " R"
       }
 
-      "{leg.length}@{leg.lifts}{turn}"
+      "{in_metres(leg.length)}@{leg.lifts}{turn}"
     })
     .join(" ")
 }
 
-// Reads the rows back from the printed list, or returns none if the job is refused.
-fn listed_quantities(job: Str) -> Map<(Text, Int), Int>? {
-  list = parts_list_for(job) catch _ { return none }
-  var found = Map<(Text, Int), Int>()
-  for line in list.lines() {
-    [quantity, name, metres, "m", ..] = line.words().list() else continue
-    size = metres.to_int() else panic("the model's sizes are whole metres")
-    found[(name, size)] = quantity.to_int() else panic("a row begins with its quantity")
-  }
-
-  found
+fn settings(job: Job) -> Text {
+  "width {in_metres(job.width)} lift-height {in_metres(job.lift_height)}"
 }
 
-test "any run matches the model" (legs: List<Leg>, last: Leg, width: Small) {
+// The printed list's lines, with one space between words, or none if the job is refused.
+fn listed(text: Str) -> List<Text>? {
+  list = parts_list_for(text) catch _ { return none }
+  list.lines().map(line => line.words().list().join(" "))
+}
+
+// Returns whether the job gets a list.
+fn expect_as_modelled(job: Job) -> Bool {
+  found = listed("{settings(job)} {written(job.legs)}{if job.is_closed { " close" } else { "" }}")
+  expect found == model.list(job)
+  found is not none
+}
+
+// With whole metres a run often meets itself exactly, and with nearly whole ones it just misses.
+type Sizing = whole | nearly_whole | free
+
+const nudges = [0, 1, -1, 49, -49, 50, -50, 51, -51]
+
+data AnySize { metres: Small, nudge: u8, free: Millimetres }
+
+fn AnySize.under(self, sizing: Sizing) -> Millimetres {
+  match sizing {
+    :whole => 1000 * @metres
+    :nearly_whole => 1000 * @metres + nudges[Int(@nudge) % nudges.size]
+    :free => @free
+  }
+}
+
+data AnyLeg { length: AnySize, lifts: Small, then: Way }
+
+fn AnyLeg.under(self, sizing: Sizing) -> Leg {
+  Leg { length: @length.under(sizing), lifts: @lifts, then: @then }
+}
+
+test "any run matches the model" (
+  legs: List<AnyLeg>,
+  last: AnyLeg,
+  width: AnySize,
+  lift_height: Millimetres,
+) {
   is_closed = each(false, true)
-  run = legs + [Leg { ..last, then: if is_closed { last.then } else { :straight } }]
-  job = "width {width} {written(run)} {if is_closed { "close" } else { "" }}"
-  expect listed_quantities(job) == model.quantities(run, width, is_closed)
+  sizing = each(Sizing.all)
+  run = legs + [AnyLeg { ..last, then: if is_closed { last.then } else { :straight } }]
+  _ = expect_as_modelled(Job {
+    width: width.under(sizing),
+    lift_height,
+    legs: run.map(leg => leg.under(sizing)),
+    is_closed,
+  })
 }
 
 // A path that ends facing backward comes home if it's repeated, though it may cross itself.
-test "a run that comes back to its start matches the model" (
-  legs: List<Leg>,
-  filler: Leg,
-  width: Small,
-  start: u8,
-) {
-  way = each(Way.left, Way.right)
+fn half_way_round(legs: [AnyLeg], filler: AnyLeg, way: Way, start: u8) -> List<AnyLeg> {
   var path = copy legs
   while (path.count(leg => leg.then == :left) - path.count(leg => leg.then == :right)).floor_mod(4)
       != 2 {
-    path.push(Leg { ..filler, then: way })
+    path.push(AnyLeg { ..filler, then: way })
   }
 
   first = Int(start) % path.size
-  half = path[first..] + path[..first]
-  job = "width {width} 2x({written(half)})"
-  expect listed_quantities("{job} close") == model.quantities(half + half, width, true)
-  expect listed_quantities(job) is none
+  path[first..] + path[..first]
+}
+
+test "a run that comes back to its start matches the model" (
+  legs: List<AnyLeg>,
+  filler: AnyLeg,
+  width: AnySize,
+  lift_height: Millimetres,
+  start: u8,
+) {
+  sizing = each(Sizing.all)
+  half =
+    half_way_round(legs, filler, each(Way.left, Way.right), start).map(leg => leg.under(sizing))
+  job = Job { width: width.under(sizing), lift_height, legs: half + half, is_closed: true }
+  text = "{settings(job)} 2x({written(half)})"
+  expect listed("{text} close") == model.list(job)
+  expect listed(text) is none
 }
 
 test "every way to turn six bays matches the model" {
   var built = 0, refused = 0
   for code in 0..729 {
     legs = List.filled_by(6, at => Leg {
-      length: 1,
+      length: 1000,
       lifts: 1 + at % 4,
       then: Way.all[code / 3.pow(at) % 3],
     })
 
     is_closed = legs[5].then != :straight
-    listed = listed_quantities("width 1 {written(legs)} {if is_closed { "close" } else { "" }}")
-    expect listed == model.quantities(legs, 1, is_closed)
-    if is_closed and listed is not none { built += 1 }
-    if not is_closed and listed is none { refused += 1 }
+    has_list = expect_as_modelled(Job { width: 1000, lift_height: 2000, legs, is_closed })
+    if is_closed and has_list { built += 1 }
+    if not is_closed and not has_list { refused += 1 }
   }
 
   expect built == 4  // A rectangle of two bays by one, begun on either side, going either way.
   expect refused > 0
+}
+
+test "every size is listed to the millimetre" {
+  for size in 50..=6400 {
+    legs = [Leg { length: size, lifts: 3, then: :straight }]
+    expect expect_as_modelled(Job { width: 6450 - size, lift_height: size, legs, is_closed: false })
+  }
 }

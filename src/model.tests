@@ -1,9 +1,18 @@
-// A slow model that erects a scaffold piece by piece on a grid of whole metres. It has no rule for
+// A slow model that erects a scaffold piece by piece, to the millimetre. It has no rule for
 // sharing: two pieces are one if they're in the same place. It calls none of the program's code.
 
 pub type Small = Int where 1 <= it <= 4
+pub type Millimetres = Int where 50 <= it <= 6400
 pub type Way = straight | left | right
-pub data Leg { length: Small, lifts: Small, then: Way }
+pub data Leg { length: Millimetres, lifts: Small, then: Way }
+pub data Job { width: Millimetres, lift_height: Millimetres, legs: List<Leg>, is_closed: Bool }
+
+// Writes 2400 as 2.4.
+pub fn in_metres(millimetres: Int) -> Text {
+  var text = "{millimetres / 1000}.{(millimetres % 1000).zero_pad(3)}"
+  while text.ends_with("0") { _ = text.pop() }
+  text.trim_suffix(".")
+}
 
 type Place = (Int, Int)
 
@@ -14,13 +23,14 @@ fn tube(a: Place, b: Place, lift: Int) -> Tube {
   if a < b { (a, b, lift) } else { (b, a, lift) }
 }
 
-fn places_between(a: Place, b: Place) -> List<Place> {
-  var places = List<Place>()
-  for x in min(a.0, b.0)..=max(a.0, b.0) {
-    for y in min(a.1, b.1)..=max(a.1, b.1) { places.push((x, y)) }
-  }
+// The places of a bay's or a corner bay's four standards.
+type Standing = [Place; 4]
 
-  places
+// A straight line can be drawn between them, 50 mm wide and square to the walls.
+fn have_a_gap(one: Standing, other: Standing) -> Bool {
+  [(1, 0), (-1, 0), (0, 1), (0, -1)].any(((x, y)) => {
+    one.all(a => other.all(b => (b.0 - a.0) * x + (b.1 - a.1) * y >= 50))
+  })
 }
 
 type Site {
@@ -30,12 +40,12 @@ type Site {
   standards: Map<Place, Int> = Map(),
   tubes: Set<Tube> = Set(),
   transoms: Set<Tube> = Set(),
-  ground: Set<Place> = Set(),
+  built: List<Standing> = [],
   has_collided: Bool = false,
 }
 
-// Adds a rectangle to the open end, and leaves it by the given side. `joins` is the ground where
-// that side may meet what's already built.
+// Adds a rectangle to the open end, and leaves it by the given side. `joins` has the standards
+// that this side may share with what's already built.
 fn Site.erect(edit self, length: Int, lifts: Int, way: Way, joins: [Place]) {
   a = @left
   b = @right
@@ -57,35 +67,66 @@ fn Site.erect(edit self, length: Int, lifts: Int, way: Way, joins: [Place]) {
     @transoms.extend([tube(a, b, lift), tube(@left, @right, lift)])
   }
 
-  allowed = places_between(a, b) + places_between(@left, @right).filter(place => joins.has(place))
-  for place in places_between(a, d) {
-    if @ground.has(place) and not allowed.has(place) { @has_collided = true }
-    @ground.add(place)
+  for index, other in @built {
+    is_neighbour =
+      other.has(a) or other.has(b) or (index == 0 and (joins.has(@left) or joins.has(@right)))
+    if not is_neighbour and not have_a_gap(other, [a, b, c, d]) { @has_collided = true }
   }
+
+  @built.push([a, b, c, d])
 }
 
-// Returns the quantity for each part's name and metres, with 2 m lifts, or none if it can't be
-// built.
-pub fn quantities(legs: [Leg], width: Int, is_closed: Bool) -> Map<(Text, Int), Int>? {
-  start = ((0, 0), (width, 0))
-  var site = Site { width, left: start.0, right: start.1 }
-  for index, leg in legs {
-    is_joining = is_closed and index == legs.size - 1
-    joins: List<Place> = if is_joining { places_between(start.0, start.1) } else { [] }
+// Returns the lines of the list, with one space between words, or none if it can't be built.
+pub fn list(job: Job) -> List<Text>? {
+  start: (Place, Place) = ((0, 0), (job.width, 0))
+  var site = Site { width: job.width, left: start.0, right: start.1 }
+  for index, leg in job.legs {
+    is_joining = job.is_closed and index == job.legs.size - 1
+    joins: List<Place> = if is_joining { [start.0, start.1] } else { [] }
     site.erect(leg.length, leg.lifts, :straight, joins)
     if leg.then != :straight {
-      site.erect(width, max(leg.lifts, legs[(index + 1) % legs.size].lifts), leg.then, joins)
+      next = job.legs[(index + 1) % job.legs.size]
+      site.erect(job.width, max(leg.lifts, next.lifts), leg.then, joins)
     }
   }
 
-  if site.has_collided or (is_closed and (site.left, site.right) != start) { return none }
+  if site.has_collided or (job.is_closed and (site.left, site.right) != start) { return none }
 
-  var found = Map<(Text, Int), Int>()
-  for _, lifts in site.standards { found.increment(("standard", 2 * lifts)) }
-  for piece in site.tubes {
-    name = if site.transoms.has(piece) { "transom" } else { "ledger" }
-    found.increment((name, places_between(piece.0, piece.1).size - 1))
+  standards = site.standards.values()
+  ledgers = site.tubes.filter(piece => not site.transoms.has(piece)).map(piece => length_of(piece))
+  transoms = site.transoms.map(piece => length_of(piece))
+
+  var lines: List<Text> = [heading(job), "", "Qty Part Size"]
+  for (lifts, quantity) in tally(standards) {
+    height = in_metres(lifts * job.lift_height)
+    lines.push("{quantity} standard {height} m ({counted(lifts, "lift")})")
   }
 
-  found
+  for (size, quantity) in tally(ledgers) { lines.push("{quantity} ledger {in_metres(size)} m") }
+  for (size, quantity) in tally(transoms) { lines.push("{quantity} transom {in_metres(size)} m") }
+  lines.push("")
+  lines.push("Total: {standards.size} standards, {ledgers.size} ledgers, {transoms.size} transoms")
+  lines
+}
+
+fn length_of(piece: Tube) -> Int {
+  (from, to, _) = piece
+  to.0 - from.0 + to.1 - from.1
+}
+
+// Each size and how many there are of it, largest first.
+fn tally(sizes: [Int]) -> List<(Int, Int)> {
+  Set.of(sizes).keys().sorted_by(size => -size).map(size => (size, sizes.count(it => it == size)))
+}
+
+fn counted(number: Int, noun: Str) -> Text {
+  if number == 1 { "1 {noun}" } else { "{number} {noun}s" }
+}
+
+fn heading(job: Job) -> Text {
+  shape = if job.is_closed { "Closed" } else { "Open" }
+  bays = counted(job.legs.size, "bay")
+  returns = counted(job.legs.count(leg => leg.then != :straight), "return")
+  sizes = "{in_metres(job.width)} m wide, in {in_metres(job.lift_height)} m lifts"
+  "{shape} run of {bays} and {returns}, {sizes}"
 }
