@@ -31,6 +31,14 @@ test "a run that doesn't close is told why" {
     .contains("it ends 0.5 m behind and 1 m right of its start")
 }
 
+test "a run is told which side of its start it ends on" {
+  // The second wall leads to the side that the run turns to, and the fourth leads back.
+  (turn, inside, outside) = each(("L", "left", "right"), ("R", "right", "left"))
+  three_walls = "4x2.4@3 {turn} 2x2.4@3 {turn} 4x2.4@3 {turn}"
+  expect outcome("{three_walls} 2.4@3 1.8@3 {turn} close").contains("ends 0.6 m {inside} of its")
+  expect outcome("{three_walls} 2.4@3 3@3 {turn} close").contains("ends 0.6 m {outside} of its")
+}
+
 test "a run can't cross itself" {
   expect outcome("6@1 L 2@1 L 2@1 L 6@1") == "6@1 L 2@1 L 2@1 L [6@1]: bay 4 runs into bay 1"
   expect outcome("6@1 L 2@1 L 2@1 L 1@1 R 1@1")

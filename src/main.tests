@@ -1,6 +1,8 @@
 // These tests run the real main on a simulated machine.
 import server/scenarios { CommandResult, run_command, start_command, write_file }
 import ./model { Job, Leg, Millimetres, Small, Way, in_metres }
+import ./pointing { pointed }
+import ./scaffold { Mistake }
 
 fn with_tool(scene: fn()) {
   scenarios.run(
@@ -105,17 +107,28 @@ fn settings(job: Job) -> Text {
   "width {in_metres(job.width)} lift-height {in_metres(job.lift_height)}"
 }
 
-// The printed list's lines, with one space between words, or none if the job is refused.
-fn listed(text: Str) -> List<Text>? {
-  list = parts_list_for(text) catch _ { return none }
+// The printed list's lines, with one space between words, or else the job's mistake.
+fn outcome(text: Str) -> List<Text> {
+  list = parts_list_for(text) catch mistake { return [pointed(text, mistake)] }
   list.lines().map(line => line.words().list().join(" "))
 }
 
 // Returns whether the job gets a list.
 fn expect_as_modelled(job: Job) -> Bool {
-  found = listed("{settings(job)} {written(job.legs)}{if job.is_closed { " close" } else { "" }}")
-  expect found == model.list(job)
-  found is not none
+  run = "{written(job.legs)}{if job.is_closed { " close" } else { "" }}"
+  found = outcome("{settings(job)} {run}")
+  match model.verdict(job) {
+    :listed(lines) => {
+      expect found == lines
+      true
+    }
+    :refused(position, message) => {
+      var words = run.words().map(word => "{word}")
+      words[position] = "[{words[position]}]"
+      expect found == ["{settings(job)} {words.join(" ")}: {message}"]
+      false
+    }
+  }
 }
 
 // With whole metres a run often meets itself exactly, and with nearly whole ones it just misses.
@@ -179,9 +192,38 @@ test "a run that comes back to its start matches the model" (
   half =
     half_way_round(legs, filler, each(Way.left, Way.right), start).map(leg => leg.under(sizing))
   job = Job { width: width.under(sizing), lift_height, legs: half + half, is_closed: true }
+  _ = expect_as_modelled(job)
+
   text = "{settings(job)} 2x({written(half)})"
-  expect listed("{text} close") == model.list(job)
-  expect listed(text) is none
+  match model.verdict(job) {
+    :listed(lines) => expect outcome("{text} close") == lines
+    :refused(_, message) => expect outcome("{text} close")[0].ends_with(message)
+  }
+
+  expect parts_list_for(text) fails Mistake { .. }
+}
+
+test "a run that nearly comes back to its start matches the model" (
+  legs: List<AnyLeg>,
+  filler: AnyLeg,
+  width: AnySize,
+  start: u8,
+  slips: List<(u8, AnySize)>,
+) {
+  sizing = each(Sizing.all)
+  half = half_way_round(legs, filler, each(Way.left, Way.right), start)
+  var run = half + half
+  for (position, length) in slips.first_items(2) { run[Int(position) % run.size].length = length }
+
+  (has_last_return, is_closed) = each((true, true), (false, true), (false, false))
+  if not has_last_return { run[run.size - 1].then = :straight }
+  sized = run.map(leg => leg.under(sizing))
+  _ = expect_as_modelled(Job {
+    width: width.under(sizing),
+    lift_height: 2000,
+    legs: sized,
+    is_closed,
+  })
 }
 
 test "every way to turn six bays matches the model" {

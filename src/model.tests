@@ -7,6 +7,10 @@ pub type Way = straight | left | right
 pub data Leg { length: Millimetres, lifts: Small, then: Way }
 pub data Job { width: Millimetres, lift_height: Millimetres, legs: List<Leg>, is_closed: Bool }
 
+// A list has its lines, with one space between words. A refusal points to a bay, a return or
+// `close`, by its position once they're all written out.
+pub type Verdict = listed(List<Text>) | refused(position: Int, message: Text)
+
 // Writes 2400 as 2.4.
 pub fn in_metres(millimetres: Int) -> Text {
   var text = "{millimetres / 1000}.{(millimetres % 1000).zero_pad(3)}"
@@ -41,7 +45,7 @@ type Site {
   tubes: Set<Tube> = Set(),
   transoms: Set<Tube> = Set(),
   built: List<Standing> = [],
-  has_collided: Bool = false,
+  first_collision: (Int, Int)? = none,  // The positions of what's hit and of what hits it.
 }
 
 // Adds a rectangle to the open end, and leaves it by the given side. `joins` has the standards
@@ -70,14 +74,16 @@ fn Site.erect(edit self, length: Int, lifts: Int, way: Way, joins: [Place]) {
   for index, other in @built {
     is_neighbour =
       other.has(a) or other.has(b) or (index == 0 and (joins.has(@left) or joins.has(@right)))
-    if not is_neighbour and not have_a_gap(other, [a, b, c, d]) { @has_collided = true }
+    if @first_collision is none and not is_neighbour and not have_a_gap(other, [a, b, c, d]) {
+      @first_collision = (index, @built.size)
+    }
   }
 
   @built.push([a, b, c, d])
 }
 
-// Returns the lines of the list, with one space between words, or none if it can't be built.
-pub fn list(job: Job) -> List<Text>? {
+// The first bay faces up the second axis, with its right-hand side along the first.
+fn erected(job: Job) -> Site {
   start: (Place, Place) = ((0, 0), (job.width, 0))
   var site = Site { width: job.width, left: start.0, right: start.1 }
   for index, leg in job.legs {
@@ -90,8 +96,65 @@ pub fn list(job: Job) -> List<Text>? {
     }
   }
 
-  if site.has_collided or (job.is_closed and (site.left, site.right) != start) { return none }
+  site
+}
 
+fn Site.is_at_start(self) -> Bool { @left == (0, 0) and @right == (@width, 0) }
+
+pub fn verdict(job: Job) -> Verdict {
+  site = erected(job)
+  if job.is_closed and not site.is_at_start() {
+    return :refused(site.built.size, "the run doesn't close: {why_open(job, site)}")
+  }
+
+  (hit, hitting) = site.first_collision else return :listed(list(job, site))
+  var message = "{names(job)[hitting]} runs into {names(job)[hit]}"
+  if not job.is_closed and ending_that_closes(job) is some(ending) {
+    message += "; if the run joins its start, end it with `{ending}`"
+  }
+
+  :refused(hitting, message)
+}
+
+fn names(job: Job) -> List<Text> {
+  var found = List<Text>()
+  for index, leg in job.legs {
+    found.push("bay {index + 1}")
+    if leg.then != :straight { found.push("the return after bay {index + 1}") }
+  }
+
+  found
+}
+
+// Erects the job again with each ending in turn.
+fn ending_that_closes(job: Job) -> Text? {
+  last = job.legs.size - 1
+  if job.legs[last].then != :straight { return none }
+  for (way, ending) in [(Way.straight, "close"), (Way.left, "L close"), (Way.right, "R close")] {
+    legs = job.legs[..last] + [Leg { ..job.legs[last], then: way }]
+    if erected(Job { ..job, legs }).is_at_start() { return ending }
+  }
+
+  none
+}
+
+fn why_open(job: Job, site: Site) -> Text {
+  if ending_that_closes(job) is some(ending) { return "it needs a last return, as in `{ending}`" }
+
+  lefts = job.legs.count(leg => leg.then == :left)
+  rights = job.legs.count(leg => leg.then == :right)
+  if lefts != rights + 4 and rights != lefts + 4 {
+    return "it has {lefts} L and {rights} R, and going round takes exactly four more of one"
+  }
+
+  (right, ahead) = site.left
+  gaps = [(ahead, "ahead of"), (-ahead, "behind"), (-right, "left of"), (right, "right of")]
+    .filter(((distance, _)) => distance > 0)
+    .map(((distance, side)) => "{in_metres(distance)} m {side}")
+  "it ends {gaps.join(" and ")} its start, as you face along the first bay"
+}
+
+fn list(job: Job, site: Site) -> List<Text> {
   standards = site.standards.values()
   ledgers = site.tubes.filter(piece => not site.transoms.has(piece)).map(piece => length_of(piece))
   transoms = site.transoms.map(piece => length_of(piece))
