@@ -1,4 +1,6 @@
+import ./model { Millimetres, Small, in_metres }
 import ./pointing { pointed }
+import ./reference { Reading, Where }
 
 // The run written out in full, or else the job's mistake.
 fn outcome(job: Str) -> Text {
@@ -99,4 +101,95 @@ test "a run is refused as soon as it's too long" {
 
 test "brackets nest to any depth" {
   expect outcome("1x(".repeat(5000) + "2@1" + ")".repeat(5000)) == "2@1"
+}
+
+fn place_of(spot: Spot) -> Where { Where { start: spot.start, end: spot.end } }
+
+type Answer = run(Reading) | mistake(Where)
+
+fn real_answer(job: Str) -> Answer {
+  run = read(job) catch mistake { return :mistake(place_of(mistake.spot)) }
+  var steps = List<(reference.Step, Where)>()
+  for bay in run.bays {
+    steps.push((:bay(bay.length.units, bay.lifts), place_of(bay.spot)))
+    if bay.corner is some(corner) {
+      steps.push((if corner.turn == :left { :left } else { :right }, place_of(corner.spot)))
+    }
+  }
+
+  if run.close is some(spot) { steps.push((:close, place_of(spot))) }
+  :run(Reading { width: run.width.units, lift_height: run.lift_height.units, steps })
+}
+
+fn reference_answer(job: Str) -> Answer {
+  :run(reference.read(job) catch place { return :mistake(place) })
+}
+
+type Piece = bay(Millimetres, Small) | bays(Small, Millimetres) | left | right | open(Small) | shut
+
+const max_depth = 4
+
+// Writes a job whose brackets match and aren't empty, and whose returns each follow a bay.
+fn words_for(pieces: [Piece]) -> List<Text> {
+  var words: List<Text> = ["2", "@", "1"], depth = 0, may_turn = true
+  for piece in pieces.first_items(30) {
+    match piece {
+      :bay(length, lifts) => words.extend([in_metres(length), "@", "{lifts}"])
+      :bays(times, length) => words.extend(["{times}", "x", in_metres(length), "@", "2"])
+      :left => if may_turn { words.push("L") }
+      :right => if may_turn { words.push("R") }
+      :open(times) => if depth < max_depth {
+        words.extend(["{times}", "x", "("])
+        depth += 1
+      }
+      :shut => if depth > 0 and words[words.size - 1] != "(" {
+        words.push(")")
+        depth -= 1
+      }
+    }
+
+    if piece is :left | :right { may_turn = false }
+    if piece is :bay(_, _) | :bays(_, _) { may_turn = true }
+  }
+
+  words + ["3", "@", "4"] + List.filled(depth, Text(")"))
+}
+
+const gaps = [" ", "\n", "\t ", "\r\n", " # 2@1 ) é\r"]
+
+test "nested repeats are written out as the reference does" (pieces: List<Piece>, gap: u8) {
+  ending = each("", " CLOSE")
+  job = words_for(pieces).join(gaps[Int(gap) % gaps.size]) + ending
+  expect real_answer(job) == reference_answer(job)
+}
+
+const stray_words = [
+  "", "0", "1", "7", "1001", "100000", "0.049", "6.401", "1.5", "1.0005", "1.2.3", "@", "x", "X",
+  "(", ")", "L", "r", "close", "width", "lift-height", "m", "-", "é", "#",
+]
+
+test "a wrong word is pointed to as the reference does" (
+  pieces: List<Piece>,
+  slips: List<(u8, u8, Bool)>,
+) {
+  var words: List<Text> = ["width", "1", "lift-height", "1.5"] + words_for(pieces) + ["close"]
+  for (position, choice, is_added) in slips.first_items(2) {
+    index = Int(position) % words.size
+    stray = stray_words[Int(choice) % stray_words.size]
+    if is_added { words.insert(index, stray) } else { words[index] = stray }
+  }
+
+  job = words.join(each(" ", ""))
+  expect real_answer(job) == reference_answer(job)
+}
+
+test "every job of five phrases or fewer is read as the reference does" {
+  phrases = ["2@1", "L", "2x(", ")", "3x", "close", "width 1"]
+  var jobs: List<Text> = [""]
+  for _ in 0..5 {
+    jobs = jobs.flat_map(job => phrases.map(phrase => "{job} {phrase}"))
+    for job in jobs {
+      expect (job, real_answer(job)) == (job, reference_answer(job))
+    }
+  }
 }
