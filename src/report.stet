@@ -47,19 +47,22 @@ pub fn explanation(mistake: Mistake, source_name: Str, job: Str) -> Text {
   above = job[..start].replace("\r\n", "\n").replace("\r", "\n")
   line_number = above.count("\n") + 1
 
-  // Anything but ASCII is itself a mistake, so up to the spot a byte is a column.
+  // A comment may come before the spot on its line, so a byte isn't always a column.
   before = if above.find_last('\n') is some(at) { above[at + 1..] } else { above[..] }
   after = job[start..].cut('\n').0.cut('\r').0
   shown_before =
     (if before.size > context_bytes { "..." } else { "" }) + before.last_bytes(context_bytes)
   shown_after = after.first_bytes(context_bytes)
     + if after.size > context_bytes { "..." } else { "" }
+  indent = unicode.display_width(printable(shown_before))
   carets = max(1, job[start..min(end, start + after.first_bytes(context_bytes).size)].char_count())
 
   lines = [
-    "{source_name}:{line_number}:{before.size + 1}: error: {mistake.message}",
+    "{source_name}:{line_number}:{before.char_count() + 1}: error: {mistake.message}",
     "  {shown_before}{shown_after}",
-    "  {" ".repeat(shown_before.size)}{"^".repeat(carets)}",
+    "  {" ".repeat(indent)}{"^".repeat(carets)}",
   ]
-  lines.map(line => printf.replace_control_chars(line.replace("\t", " "))).join("\n")
+  lines.map(line => printable(line)).join("\n")
 }
+
+fn printable(text: Str) -> Text { printf.replace_control_chars(text.replace("\t", " ")) }

@@ -47,3 +47,9 @@ test "a long line is cut around the spot" {
   expect shown("2@1 ".repeat(100) + "oops" + " 2@1".repeat(100))
     == ["job:1:401", "  ...{"2@1 ".repeat(15)}oops{" 2@1".repeat(14)}...", "{" ".repeat(65)}^^^^"]
 }
+
+test "a mistake after a comment on its own line is counted in characters" {
+  // Only a line break that isn't LF or CR can end a comment partway along a line.
+  expect shown("2@1 # café\u{c}3@1") == ["job:1:11", "  2@1 # café\u{fffd}3@1", "            ^"]
+  expect shown("2@1 # 正面\u{2028}3@1") == ["job:1:9", "  2@1 # 正面\u{fffd}3@1", "            ^"]
+}
