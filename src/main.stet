@@ -25,9 +25,7 @@ Options is cli.Cli { file as "FILE", job as "-e --job JOB" }
 
 // Bytes that aren't UTF-8 become U+FFFD, which the notation refuses outside a comment.
 fn read_job(options: Options) -> Text {
-  if options.job is some(job) { return job }
-  reader = io.reader_or_stdin(options.file?.path())
-  text = reader.read_all().utf8_lossy()
+  text = options.job else io.reader_or_stdin(options.file?.path()).read_all().utf8_lossy()
   text.trim_prefix("\u{feff}")
 }
 

@@ -32,6 +32,7 @@ test "a job comes from a file, an argument or standard input" with scenarios {
     expect run_command("-e 3x2.4@2") == listed
     expect run_command("", input: "3x2.4@2") == listed
     expect run_command("-", input: "\u{feff}3x2.4@2\r\n") == listed
+    expect run_command("-e \u{feff}3x2.4@2") == listed
   })
 }
 
