@@ -1,7 +1,9 @@
 // These tests run the real main on a simulated machine.
+import unicode
 import server/scenarios { CommandResult, run_command, start_command, write_file }
 import ./model { Job, Leg, Millimetres, Small, Way, in_metres }
 import ./pointing { pointed }
+import ./reference { Reading, Where }
 import ./scaffold { Mistake }
 
 fn with_tool(scene: fn()) {
@@ -76,18 +78,85 @@ test "a list that can't be written exits with 3" with scenarios {
   })
 }
 
-test "a damaged job gets a list or an explanation" (changes: List<(u8, u8?)>) {
-  var bytes = copy "width 1 # é\r\nlift-height 2\n2x(3x2.4@2 L 1@1 L) close".bytes
+const sample_job = "width 1 # é\r\nlift-height 2\n2x(3x2.4@2 L 1@1 L) close"
+
+test "a damaged job gets the right list, or an error at the right spot" (changes: List<(u8, u8?)>) {
+  var bytes = copy sample_job.bytes
   for (position, new_byte) in changes.first_items(3) {
     index = Int(position) % bytes.size
     if new_byte is some(byte) { bytes[index] = byte } else { _ = bytes.remove(index) }
   }
 
-  job = bytes.utf8_lossy()
-  _ = parts_list_for(job) catch mistake {
-    lines = report.explanation(mistake, "job", job).lines().map(line => "{line}")
-    expect lines.size == 3 and lines[2].ends_with("^")
+  expect_as_referenced(bytes.utf8_lossy())
+}
+
+test "so does a job with any one byte changed, added or left out" {
+  bytes = sample_job.bytes
+  for at in 0..bytes.size {
+    expect_as_referenced(concat([bytes[..at], bytes[at + 1..]]).utf8_lossy())
+    for byte in 0..=128 {
+      for rest in [at, at + 1] {
+        expect_as_referenced(concat([bytes[..at], [u8(byte)], bytes[rest..]]).utf8_lossy())
+      }
+    }
   }
+}
+
+// The reference reads the job, and the model erects it.
+fn expect_as_referenced(text: Str) {
+  reading = reference.read(text) catch place { return expect_error_at(text, place) }
+  match model.verdict(job_of(reading)) {
+    :listed(lines) => expect outcome(text) == lines
+    :refused(position, _) => expect_error_at(text, reading.steps[position].1)
+  }
+}
+
+fn job_of(reading: Reading) -> Job {
+  var job = Job {
+    width: reading.width,
+    lift_height: reading.lift_height,
+    legs: [],
+    is_closed: false,
+  }
+
+  for (step, _) in reading.steps {
+    match step {
+      :bay(length, lifts) => job.legs.push(Leg { length, lifts, then: :straight })
+      :left => job.legs[job.legs.size - 1].then = :left
+      :right => job.legs[job.legs.size - 1].then = :right
+      :close => job.is_closed = true
+    }
+  }
+
+  job
+}
+
+// Checks the spot, and the line, the column and the underline that show it.
+fn expect_error_at(text: Str, place: Where) {
+  var line = 1, column = 1, indent = 0, previous: Char = ' '
+  for c in text[..place.start].chars {
+    if c == '\r' or (c == '\n' and previous != '\r') { line += 1 }
+    column += 1
+    indent += if c == '\t' or c.is_unsafe_to_print() { 1 } else { unicode.char_width(c) }
+    if c is '\r' | '\n' {
+      column = 1
+      indent = 0
+    }
+
+    previous = c
+  }
+
+  marked = text[place.start..place.end].cut('\r').0.cut('\n').0
+  underline = " ".repeat(indent) + "^".repeat(max(1, marked.char_count()))
+  list = parts_list_for(text) catch mistake {
+    expect (text, mistake.spot.start, mistake.spot.end) == (text, place.start, place.end)
+    lines = report.explanation(mistake, "job", text).lines().map(shown => "{shown}")
+    expect lines.size == 3 and lines[0].starts_with("job:{line}:{column}: error: ")
+    expect lines[2] == "  {underline}"
+    return
+  }
+
+  panic("{text} has a mistake, but got {list}")
 }
 
 fn written(legs: [Leg]) -> Text {

@@ -4,7 +4,7 @@
 pub type Small = Int where 1 <= it <= 4
 pub type Millimetres = Int where 50 <= it <= 6400
 pub type Way = straight | left | right
-pub data Leg { length: Millimetres, lifts: Small, then: Way }
+pub data Leg { length: Millimetres, lifts: Int, then: Way }
 pub data Job { width: Millimetres, lift_height: Millimetres, legs: List<Leg>, is_closed: Bool }
 
 // A list has its lines, with one space between words. A refusal points to a bay, a return or
