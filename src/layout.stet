@@ -1,5 +1,8 @@
 // Lays a run out on the ground, to check that it could be built. The first bay heads east, and its
 // first left-hand standard is the origin.
+part proofs/layout
+
+import ./ground
 import ./scaffold { Metres, Mistake, Run, Spot, Turn, metres_text, tube_thickness }
 
 table Heading | eastward: Int | northward: Int {
@@ -85,8 +88,14 @@ fn Section.name(self) -> Text {
 data Plan { sections: List<Section>, last_frame: Frame, is_closed: Bool }
 
 fn lay_out(run: Run) -> Plan {
+  claim result.shows(run)
+
   var sections = List<Section>(), frame = first_frame
   for index, bay in run.bays {
+    invariant frame.is_at(ground.near_end(run, index), run.width.units)
+    invariant sections.size == sections_before(run, index)
+    invariant every at, section in sections { section.is_placed(run, at) }
+
     bay_number = index + 1
     footprint = frame.footprint(bay.length, run.width)
     sections.push(Section { footprint, is_corner: false, bay_number, spot: bay.spot })
@@ -168,10 +177,10 @@ fn Plan.find_clash(self) -> (Size, Size)? {
 
 // Fails with a Mistake if the run couldn't be built as it's written.
 pub fn check(run: Run) {
-  spec laid = lay_out(run)
-  claim succeeds == (laid.has_no_clash() and (run.close is none or laid.last_frame == first_frame))
+  claim succeeds == ground.can_be_built(run)
 
   plan = lay_out(run)
+  proof no_clash_is_no_collision(plan, run)
   if run.close is some(spot) and plan.last_frame != first_frame {
     fail Mistake { spot, message: "the run doesn't close: {why_not_closed(run, plan.last_frame)}" }
   }

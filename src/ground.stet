@@ -1,0 +1,127 @@
+// Says where a run stands on the ground, in millimetres, for the claims in other modules. It
+// follows README.md and shares nothing with the code, so a slip there can't change what the claims
+// mean.
+import ./scaffold { Run, Turn }
+
+// Where a standard could stand.
+pub spec data Place { east: Int, north: Int }
+
+// Two standards across the run, as you walk along it.
+pub spec data End { left: Place, right: Place }
+
+// Moves straight ahead, which is square to the end itself.
+pub spec fn End.moved(self, distance: Int) -> End {
+  east = toward(@left.north - @right.north, distance)
+  north = toward(@right.east - @left.east, distance)
+  End {
+    left: Place { east: @left.east + east, north: @left.north + north },
+    right: Place { east: @right.east + east, north: @right.north + north },
+  }
+}
+
+pub spec fn toward(direction: Int, distance: Int) -> Int {
+  if direction > 0 { distance } else if direction < 0 { -distance } else { 0 }
+}
+
+pub spec fn End.spans(self, width: Int) -> Bool {
+  east = @right.east - @left.east
+  north = @right.north - @left.north
+  (east == 0 and (north == width or north == -width))
+    or (north == 0 and (east == width or east == -width))
+}
+
+pub spec fn length_of(run: Run, bay: Int) -> Int {
+  if run.bays.get(bay) is some(found) { found.length.units } else { 0 }
+}
+
+pub spec fn turn_after(run: Run, bay: Int) -> Turn? {
+  if run.bays.get(bay) is some(found) and found.corner is some(corner) { corner.turn } else { none }
+}
+
+// Where a bay begins. One past the last bay, it's where the run ends.
+pub spec fn near_end(run: Run, bay: Int) -> End {
+  claim result.spans(run.width.units)
+  decreases bay
+
+  if bay <= 0 {
+    return End {
+      left: Place { east: 0, north: 0 },
+      right: Place { east: 0, north: -run.width.units },
+    }
+  }
+
+  far = near_end(run, bay - 1).moved(length_of(run, bay - 1))
+  turn = turn_after(run, bay - 1) else return far
+
+  // The run leaves a corner bay by its left or its right side.
+  beyond = far.moved(run.width.units)
+  match turn {
+    :left => End { left: far.left, right: beyond.left }
+    :right => End { left: beyond.right, right: far.right }
+  }
+}
+
+// A bay, counted from 0, or the corner bay after it.
+pub spec data Section { bay: Int, is_corner: Bool }
+
+pub spec fn has_section(run: Run, section: Section) -> Bool {
+  0 <= section.bay < run.bays.size
+    and (not section.is_corner or turn_after(run, section.bay) is not none)
+}
+
+// The four standards of a section.
+pub spec data Rectangle { near: End, far: End }
+
+pub spec fn rectangle(run: Run, section: Section) -> Rectangle {
+  near = near_end(run, section.bay)
+  far = near.moved(length_of(run, section.bay))
+  if section.is_corner {
+    Rectangle { near: far, far: far.moved(run.width.units) }
+  } else {
+    Rectangle { near, far }
+  }
+}
+
+pub spec fn Rectangle.west(self) -> Int { min(@near.left.east, @far.right.east) }
+pub spec fn Rectangle.east(self) -> Int { max(@near.left.east, @far.right.east) }
+pub spec fn Rectangle.south(self) -> Int { min(@near.left.north, @far.right.north) }
+pub spec fn Rectangle.north(self) -> Int { max(@near.left.north, @far.right.north) }
+
+// The clear ground between two rectangles, measured square to their sides. It's 0 if they touch,
+// and negative if they overlap.
+pub spec fn gap(a: Rectangle, b: Rectangle) -> Int {
+  east_to_west = max(a.west(), b.west()) - min(a.east(), b.east())
+  north_to_south = max(a.south(), b.south()) - min(a.north(), b.north())
+  max(east_to_west, north_to_south)
+}
+
+pub spec fn bay_after(run: Run, bay: Int) -> Int {
+  if run.close is not none and bay == run.bays.size - 1 { 0 } else { bay + 1 }
+}
+
+// A bay leads to its corner bay, and both of them lead to the next bay.
+pub spec fn leads_to(run: Run, a: Section, b: Section) -> Bool {
+  if b.is_corner { not a.is_corner and a.bay == b.bay } else { b.bay == bay_after(run, a.bay) }
+}
+
+// Two sections that aren't neighbours have less than a tube's 50 mm between them.
+pub spec fn collide(run: Run, a: Section, b: Section) -> Bool {
+  has_section(run, a)
+    and has_section(run, b)
+    and a != b
+    and not leads_to(run, a, b)
+    and not leads_to(run, b, a)
+    and gap(rectangle(run, a), rectangle(run, b)) < 50
+}
+
+pub spec fn has_no_collision(run: Run) -> Bool {
+  every a: Section {
+    every b: Section { not collide(run, a, b) }
+  }
+}
+
+pub spec fn closes_if_said_to(run: Run) -> Bool {
+  run.close is none or near_end(run, run.bays.size) == near_end(run, 0)
+}
+
+pub spec fn can_be_built(run: Run) -> Bool { closes_if_said_to(run) and has_no_collision(run) }
