@@ -1,7 +1,7 @@
 // Says where a run stands on the ground, in millimetres, for the claims in other modules. It
 // follows README.md and shares nothing with the code, so a slip there can't change what the claims
 // mean.
-import ./scaffold { Run, Turn }
+import ./scaffold { Run, Spot, Turn }
 
 // Where a standard could stand.
 pub spec data Place { east: Int, north: Int }
@@ -125,3 +125,67 @@ pub spec fn closes_if_said_to(run: Run) -> Bool {
 }
 
 pub spec fn can_be_built(run: Run) -> Bool { closes_if_said_to(run) and has_no_collision(run) }
+
+pub spec fn comes_before(a: Section, b: Section) -> Bool {
+  a.bay < b.bay or (a.bay == b.bay and not a.is_corner and b.is_corner)
+}
+
+// It runs into an earlier section, and none before it does.
+pub spec fn is_first_to_collide(run: Run, section: Section) -> Bool {
+  (any hit: Section { comes_before(hit, section) and collide(run, hit, section) })
+    and every a: Section {
+      every b: Section {
+        if comes_before(a, b) and comes_before(b, section) { not collide(run, a, b) }
+      }
+    }
+}
+
+pub spec fn is_written_at(run: Run, section: Section, spot: Spot) -> Bool {
+  bay = run.bays.get(section.bay) else return false
+  if section.is_corner {
+    bay.corner is some(corner) and corner.spot == spot
+  } else {
+    bay.spot == spot
+  }
+}
+
+pub spec fn Rectangle.stands_on(self, place: Place) -> Bool {
+  place == @near.left or place == @near.right or place == @far.left or place == @far.right
+}
+
+// The place is inside the four standards, or on a tube between two of them.
+pub spec fn Rectangle.covers(self, place: Place) -> Bool {
+  is_between(place.east, @near.left.east, @far.left.east, @near.right.east, @far.right.east)
+    and is_between(
+      place.north, @near.left.north, @far.left.north, @near.right.north, @far.right.north,
+    )
+}
+
+pub spec fn is_between(x: Int, a: Int, b: Int, c: Int, d: Int) -> Bool {
+  min(min(a, b), min(c, d)) <= x <= max(max(a, b), max(c, d))
+}
+
+// No two tubes have to go through each other, unless they're in neighbours.
+pub proof fn tubes_have_room(run: Run, a: Section, b: Section, here: Place, there: Place) {
+  require can_be_built(run), has_section(run, a), has_section(run, b)
+  require a != b, not leads_to(run, a, b), not leads_to(run, b, a)
+  require rectangle(run, a).covers(here), rectangle(run, b).covers(there)
+
+  spec east = here.east - there.east
+  spec north = here.north - there.north
+  claim east * east + north * north >= 50 * 50
+
+  prove not collide(run, a, b)
+  prove east >= 50 or east <= -50 or north >= 50 or north <= -50
+}
+
+// Neighbours are let off that rule, but they really do share a standard, and they never overlap.
+pub proof fn neighbours_only_touch(run: Run, a: Section, b: Section) {
+  require closes_if_said_to(run), has_section(run, a), has_section(run, b), leads_to(run, a, b)
+
+  spec near = rectangle(run, b).near
+  claim rectangle(run, a).stands_on(near.left) or rectangle(run, a).stands_on(near.right)
+  claim gap(rectangle(run, a), rectangle(run, b)) == 0
+
+  prove b.is_corner or near_end(run, b.bay) == near_end(run, a.bay + 1)
+}

@@ -128,8 +128,8 @@ spec fn Plan.clash(self, earlier: Int, later: Int) -> Bool {
     and not @adjoin(earlier, later)
 }
 
-spec fn Plan.has_no_clash(self) -> Bool {
-  every later in 0..@sections.size {
+spec fn Plan.has_no_clash_before(self, end: Int) -> Bool {
+  every later in 0..end {
     every earlier in 0..later { not @clash(earlier, later) }
   }
 }
@@ -139,7 +139,8 @@ const stretch_size = 256
 // Finds the first section that runs into an earlier one, and returns the earlier one first.
 fn Plan.find_clash(self) -> (Size, Size)? {
   claim if result is some((hit, hitting)) { @clash(hit, hitting) }
-  claim (result is none) == @has_no_clash()
+  claim if result is some((_, hitting)) { @has_no_clash_before(hitting) }
+  claim (result is none) == @has_no_clash_before(@sections.size)
 
   // Consecutive sections lie close together, so one outline rules out a whole stretch of them.
   var outlines = List<Footprint>()
@@ -178,6 +179,15 @@ fn Plan.find_clash(self) -> (Size, Size)? {
 // Fails with a Mistake if the run couldn't be built as it's written.
 pub fn check(run: Run) {
   claim succeeds == ground.can_be_built(run)
+  claim if fails Mistake { spot, .. } {
+    if ground.closes_if_said_to(run) {
+      any section: ground.Section {
+        ground.is_first_to_collide(run, section) and ground.is_written_at(run, section, spot)
+      }
+    } else {
+      run.close == spot
+    }
+  }
 
   plan = lay_out(run)
   proof no_clash_is_no_collision(plan, run)
@@ -186,6 +196,7 @@ pub fn check(run: Run) {
   }
 
   if plan.find_clash() is some((earlier, later)) {
+    proof first_clash_is_first_collision(plan, run, earlier, later)
     var message = "{plan.sections[later].name()} runs into {plan.sections[earlier].name()}"
     if not run.is_closed() and closing_words(run, plan.last_frame) is some(words) {
       message += "; if the run joins its start, end it with `{words}`"

@@ -39,6 +39,7 @@ spec fn position(run: Run, section: ground.Section) -> Int {
 spec fn Section.is_placed(self, run: Run, at: Int) -> Bool {
   ground.has_section(run, @on_ground())
     and position(run, @on_ground()) == at
+    and ground.is_written_at(run, @on_ground(), @spot)
     and @footprint.outlines(ground.rectangle(run, @on_ground()))
 }
 
@@ -110,9 +111,9 @@ proof fn clashing_is_colliding(plan: Plan, run: Run, earlier: Size, later: Size)
 
 proof fn no_clash_is_no_collision(plan: Plan, run: Run) {
   require plan.shows(run)
-  claim plan.has_no_clash() == ground.has_no_collision(run)
+  claim plan.has_no_clash_before(plan.sections.size) == ground.has_no_collision(run)
 
-  if plan.has_no_clash() {
+  if plan.has_no_clash_before(plan.sections.size) {
     prove every a: ground.Section {
       every b: ground.Section { not ground.collide(run, a, b) }
     } by {
@@ -134,6 +135,41 @@ proof fn no_clash_is_no_collision(plan: Plan, run: Run) {
       every earlier in 0..later { not plan.clash(earlier, later) }
     } by {
       clashing_is_colliding(plan, run, earlier, later)
+    }
+  }
+}
+
+proof fn sections_are_in_order(run: Run, a: ground.Section, b: ground.Section) {
+  require ground.has_section(run, a), ground.has_section(run, b)
+  claim ground.comes_before(a, b) == (position(run, a) < position(run, b))
+
+  if a.bay < b.bay { bays_are_in_order(run, a.bay + 1, b.bay) }
+  if b.bay < a.bay { bays_are_in_order(run, b.bay + 1, a.bay) }
+}
+
+proof fn first_clash_is_first_collision(plan: Plan, run: Run, earlier: Size, later: Size) {
+  require plan.shows(run), plan.clash(earlier, later), plan.has_no_clash_before(later)
+
+  spec hitting = plan.sections[later].on_ground()
+  claim ground.is_first_to_collide(run, hitting)
+  claim ground.is_written_at(run, hitting, plan.sections[later].spot)
+
+  prove plan.sections[earlier].is_placed(run, earlier), plan.sections[later].is_placed(run, later)
+  clashing_is_colliding(plan, run, earlier, later)
+  sections_are_in_order(run, plan.sections[earlier].on_ground(), hitting)
+  prove every a: ground.Section {
+    every b: ground.Section {
+      if ground.comes_before(a, b) and ground.comes_before(b, hitting) {
+        not ground.collide(run, a, b)
+      }
+    }
+  } by {
+    if ground.collide(run, a, b) {
+      is_in_plan(plan, run, a)
+      is_in_plan(plan, run, b)
+      sections_are_in_order(run, a, b)
+      sections_are_in_order(run, b, hitting)
+      clashing_is_colliding(plan, run, position(run, a), position(run, b))
     }
   }
 }
