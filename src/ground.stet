@@ -1,6 +1,8 @@
 // Says where a run stands on the ground, in millimetres, for the claims in other modules. It
 // follows README.md and shares nothing with the code, so a slip there can't change what the claims
 // mean.
+part proofs/ground
+
 import ./scaffold { Run, Spot, Turn }
 
 // Where a standard could stand.
@@ -188,4 +190,49 @@ pub proof fn neighbours_only_touch(run: Run, a: Section, b: Section) {
   claim gap(rectangle(run, a), rectangle(run, b)) == 0
 
   prove b.is_corner or near_end(run, b.bay) == near_end(run, a.bay + 1)
+}
+
+pub spec fn bay_lifts(run: Run, bay: Int) -> Int {
+  if run.bays.get(bay) is some(found) { found.lifts } else { 0 }
+}
+
+// A corner bay is as tall as the taller bay beside it.
+pub spec fn lifts(run: Run, section: Section) -> Int {
+  own = bay_lifts(run, section.bay)
+  if section.is_corner { max(own, bay_lifts(run, bay_after(run, section.bay))) } else { own }
+}
+
+// The standard at this place is one of the section's four.
+pub spec fn carries(run: Run, place: Place, section: Section) -> Bool {
+  has_section(run, section) and rectangle(run, section).stands_on(place)
+}
+
+// The tallest section that the standard at this place carries has this many lifts.
+pub spec fn needs_height(run: Run, place: Place, height: Int) -> Bool {
+  (any section: Section {
+    carries(run, place, section) and lifts(run, section) == height
+  })
+    and every section: Section {
+      if carries(run, place, section) { lifts(run, section) <= height }
+    }
+}
+
+// The places of the run's standards. The next lemma says all that matters about this list.
+pub spec fn standards(run: Run) -> [Place] { standards_before(run, run.bays.size) }
+
+// A place is listed once if any section stands on it, however many do, and otherwise not at all.
+pub proof fn each_standard_is_listed_once(run: Run, place: Place) {
+  require can_be_built(run)
+
+  spec is_used = any section: Section { carries(run, place, section) }
+  claim standards(run).count_of(place) == if is_used { 1 } else { 0 }
+
+  listed_once_if_raised(run, run.bays.size, place)
+  prove every section: Section {
+    if carries(run, place, section) { is_raised_before(run, run.bays.size, place) }
+  } by {
+    every_corner_is_raised(run, place, section)
+  }
+
+  prove if is_at_start(run, place) { carries(run, place, Section { bay: 0, is_corner: false }) }
 }

@@ -1,5 +1,8 @@
 // Counts a run's parts. Standards and transoms belong to the joints and ends of the run, and not to
 // its bays, so there's never a shared piece to take away again.
+part proofs/parts
+
+import ./ground
 import ./scaffold { Bay, Metres, Run }
 
 pub data Parts {
@@ -37,7 +40,17 @@ fn count_standards(run: Run) -> Map<Int, Int> {
   spec meetings = if run.close is none { sections - 1 } else { sections }
   claim result.values().sum() == 4 * sections - 2 * meetings
 
-  // Each standard is as tall as the tallest bay that it carries.
+  // Each standard is as tall as the tallest bay or corner bay that stands on it.
+  claim every height: Int {
+    if ground.can_be_built(run) {
+      (result.get(height) else 0)
+        == ground.standards(run).count(place => ground.needs_height(run, place, height))
+    }
+  } by {
+    joints_are_the_standards(run, run.bays.size, height)
+  }
+
+  // Joint by joint, that comes to this.
   claim every height: Int {
     (result.get(height) else 0) == standards_of_height(run, run.bays.size, height)
   }
