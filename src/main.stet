@@ -1,6 +1,7 @@
 // scaffold [FILE | -e JOB]
 import cli
 import io
+import ./ground
 import ./layout
 import ./notation
 import ./parts
@@ -37,6 +38,16 @@ fn source_name(options: Options) -> Text {
 fn parts_list_for(job: Str) -> Text {
   claim if succeeds { notation.read returned _ and layout.check returned _ }
 
+  // A job that has been read gets a list exactly if it can be built, and the list is for all of it.
+  claim if notation.read(job) returns whole {
+    succeeds == ground.can_be_built(whole)
+      and if succeeds {
+        any report.parts_list(listed, counted) returned text {
+          listed == whole and counted.are_exact_for(whole) and result == text
+        }
+      }
+  }
+
   run = notation.read(job)
   layout.check(run)
   report.parts_list(run, parts.count(run))
@@ -45,6 +56,21 @@ fn parts_list_for(job: Str) -> Text {
 fn main() -> u8 {
   // Nothing of a list is written until the whole job has been read and found buildable.
   claim before io.write_stdout(_) { notation.read returned _ and layout.check returned _ }
+
+  // Apart from --help, that list is all that goes to standard output, once and whole.
+  claim never uses Stdout except [io.write_stdout, cli.read, cli.report]
+  claim io.write_stdout.calls.size <= 1
+  claim before io.write_stdout(written) {
+    any read_job(_) returned text {
+      any parts_list_for(given) returned made { given == text and written == made.bytes }
+    }
+  }
+
+  // A mistake is reported, and success means that the list was written.
+  claim after parts_list_for(_) failed _ { result == 1 and io.print_error called }
+  claim if result == 0 {
+    after parts_list_for(_) returned _ { io.write_stdout returned _ }
+  }
 
   options = cli.read<Options>("scaffold", reject_repeats: true) catch e { return cli.report(e) }
   job = read_job(options) catch e { return io.report(2, "scaffold: {e}") }

@@ -12,6 +12,8 @@ pub data Parts {
 }
 
 pub fn count(run: Run) -> Parts {
+  claim if ground.can_be_built(run) { result.are_exact_for(run) }
+
   Parts {
     standards: count_standards(run),
     ledgers: count_ledgers(run),
@@ -42,10 +44,7 @@ fn count_standards(run: Run) -> Map<Int, Int> {
 
   // Each standard is as tall as the tallest bay or corner bay that stands on it.
   claim every height: Int {
-    if ground.can_be_built(run) {
-      (result.get(height) else 0)
-        == ground.standards(run).count(place => ground.needs_height(run, place, height))
-    }
+    if ground.can_be_built(run) { (result.get(height) else 0) == standards_needed(run, height) }
   } by {
     joints_are_the_standards(run, run.bays.size, height)
   }
@@ -112,6 +111,22 @@ fn count_transoms(run: Run) -> Int {
 }
 
 // The rest of this file defines the terms that the claims use.
+
+pub spec fn Parts.are_exact_for(self, run: Run) -> Bool {
+  bays = run.bays.size
+  (every height: Int {
+    (@standards.get(height) else 0) == standards_needed(run, height)
+  })
+    and (every length: Metres {
+      (@ledgers.get(length) else 0) == ledgers_of_length(run, bays, length)
+    })
+    and @transoms
+      == range_list(0, bays).sum(at => transoms_apart(run, at) - transoms_shared(run, at))
+}
+
+spec fn standards_needed(run: Run, height: Int) -> Int {
+  ground.standards(run).count(place => ground.needs_height(run, place, height))
+}
 
 // One past the last bay is the first again if the run is closed, and otherwise bare ground.
 spec fn lifts_of(run: Run, index: Int) -> Int {
