@@ -104,11 +104,24 @@ fn out_of_place(token: Token) -> Mistake {
 // Makes the steps from `first` onward appear `times` times in all.
 fn repeat(edit steps: List<Step>, first: Size, times: Int, count: Token) {
   require first < steps.size and times >= 1
+  spec once = (old steps)[first..]
+  claim succeeds == (first + times * once.size <= 100_000)
+  claim if succeeds {
+    steps.size == first + times * once.size
+      and steps[..first] == (old steps)[..first]
+      and every at in first..steps.size { steps[at] == once[(at - first) % once.size] }
+  }
 
   period = steps.size - first
   room = scaffold.max_bays_and_returns - steps.size
-  if times - 1 > room / period { fail too_many_steps(count) }
-  for index in first..first + (times - 1) * period { steps.push(steps[index]) }
+  if times - 1 > room.floor_div(period) { fail too_many_steps(count) }
+  for index in first..first + (times - 1) * period {
+    invariant steps.size == index + period and steps[..first] == (old steps)[..first]
+    invariant every at in first..steps.size { steps[at] == once[(at - first) % period] }
+
+    prove (index + period - first) % period == (index - first) % period
+    steps.push(steps[index])
+  }
 }
 
 fn too_many_steps(token: Token) -> Mistake {
@@ -160,8 +173,17 @@ fn read_count(token: Token, things: Str) -> Int {
 }
 
 fn attach_returns(steps: [Step]) -> List<Bay> {
+  // No bay or return is lost, added or moved.
+  claim if succeeds and steps.all(step => not (step is :bay(bay) and bay.corner is not none)) {
+    result.flat_map(bay => steps_of(bay)) == steps
+  }
+
   var bays = List<Bay>()
-  for step in steps {
+  for at, step in steps {
+    invariant if steps.all(given => not (given is :bay(bay) and bay.corner is not none)) {
+      bays.flat_map(bay => steps_of(bay)) == steps[..at]
+    }
+
     match step {
       :bay(bay) => bays.push(bay)
       :corner(corner) => {
@@ -178,4 +200,9 @@ fn attach_returns(steps: [Step]) -> List<Bay> {
   }
 
   bays
+}
+
+spec fn steps_of(bay: Bay) -> [Step] {
+  alone = Step.bay(Bay { ..bay, corner: none })
+  if bay.corner is some(corner) { [alone, Step.corner(corner)] } else { [alone] }
 }
