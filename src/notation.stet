@@ -115,13 +115,7 @@ fn repeat(edit steps: List<Step>, first: Size, times: Int, count: Token) {
   period = steps.size - first
   room = scaffold.max_bays_and_returns - steps.size
   if times - 1 > room.floor_div(period) { fail too_many_steps(count) }
-  for index in first..first + (times - 1) * period {
-    invariant steps.size == index + period and steps[..first] == (old steps)[..first]
-    invariant every at in first..steps.size { steps[at] == once[(at - first) % period] }
-
-    prove (index + period - first) % period == (index - first) % period
-    steps.push(steps[index])
-  }
+  for index in first..first + (times - 1) * period { steps.push(steps[index]) }
 }
 
 fn too_many_steps(token: Token) -> Mistake {

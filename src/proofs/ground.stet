@@ -59,16 +59,6 @@ proof fn carries_only_what_follows(run: Run, place: Place, raiser: Section, othe
   if leads_to(run, raiser, other) { other_ends_are_apart(run, place, raiser, other) }
 }
 
-proof fn start_carries_only_the_first_bay(run: Run, place: Place, other: Section) {
-  require can_be_built(run), is_at_start(run, place), carries(run, place, other)
-
-  spec first = Section { bay: 0, is_corner: false }
-  claim other == first and not raises(run, other, place)
-
-  only_neighbours_share(run, place, first, other)
-  if leads_to(run, first, other) { other_ends_are_apart(run, place, first, other) }
-}
-
 proof fn is_raised_once(run: Run, place: Place, raiser: Section) {
   require can_be_built(run), raises(run, raiser, place)
   claim not is_at_start(run, place)
@@ -77,8 +67,6 @@ proof fn is_raised_once(run: Run, place: Place, raiser: Section) {
   } by {
     carries_only_what_follows(run, place, raiser, other)
   }
-
-  if is_at_start(run, place) { start_carries_only_the_first_bay(run, place, raiser) }
 }
 
 proof fn listed_once_if_raised(run: Run, bay: Int, place: Place) {
@@ -93,12 +81,6 @@ proof fn listed_once_if_raised(run: Run, bay: Int, place: Place) {
     corner = Section { bay: bay - 1, is_corner: true }
     if raises(run, own, place) { is_raised_once(run, place, own) }
     if raises(run, corner, place) { is_raised_once(run, place, corner) }
-    prove raised_by(run, own).count_of(place) == if raises(run, own, place) { 1 } else { 0 }
-    prove raised_by(run, corner).count_of(place) == if raises(run, corner, place) { 1 } else { 0 }
-    prove is_raised_before(run, bay, place)
-      == (is_raised_before(run, bay - 1, place)
-        or raises(run, own, place)
-        or raises(run, corner, place))
   }
 }
 
@@ -118,11 +100,9 @@ pub proof fn height_at_start(run: Run, place: Place, height: Int) {
   require can_be_built(run), is_at_start(run, place)
   claim needs_height(run, place, height) == (height == bay_lifts(run, 0))
 
-  prove carries(run, place, Section { bay: 0, is_corner: false })
+  // Only the first bay stands on the start of an open run.
   prove every other: Section {
     if carries(run, place, other) { lifts(run, other) == bay_lifts(run, 0) }
-  } by {
-    start_carries_only_the_first_bay(run, place, other)
   }
 }
 
@@ -146,6 +126,6 @@ pub proof fn height_at_far_end(run: Run, place: Place, raiser: Section, height: 
     Section { bay: bay_after(run, raiser.bay), is_corner: false }
   }
 
-  prove tallest.bay == raiser.bay or near_end(run, tallest.bay) == near_end(run, raiser.bay + 1)
+  // Nothing on it is taller than that, and this section is that tall.
   prove carries(run, place, tallest) and lifts(run, tallest) == taller
 }

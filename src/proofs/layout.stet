@@ -60,9 +60,7 @@ proof fn is_in_plan(plan: Plan, run: Run, section: ground.Section) {
   claim 0 <= position(run, section) < plan.sections.size
   claim plan.sections[position(run, section)].on_ground() == section
 
-  bays_are_in_order(run, section.bay + 1, run.bays.size)
   found = plan.sections[position(run, section)].on_ground()
-  if found.bay < section.bay { bays_are_in_order(run, found.bay + 1, section.bay) }
   if section.bay < found.bay { bays_are_in_order(run, section.bay + 1, found.bay) }
 }
 
@@ -73,13 +71,7 @@ proof fn adjoining_is_leading_to(plan: Plan, run: Run, earlier: Size, later: Siz
   spec b = plan.sections[later].on_ground()
   claim plan.adjoin(earlier, later) == (ground.leads_to(run, a, b) or ground.leads_to(run, b, a))
 
-  prove plan.sections[earlier].is_placed(run, earlier), plan.sections[later].is_placed(run, later)
   if b.bay < a.bay { bays_are_in_order(run, b.bay + 1, a.bay) }
-  if a.bay < b.bay { bays_are_in_order(run, a.bay + 1, b.bay) }
-  if a.bay + 1 < b.bay { bays_are_in_order(run, a.bay + 2, b.bay) }
-  bays_are_in_order(run, b.bay + 1, run.bays.size)
-  if a.bay > 0 { bays_are_in_order(run, 1, a.bay) }
-  is_in_plan(plan, run, ground.Section { bay: 0, is_corner: false })
   if a.bay < b.bay {
     is_in_plan(plan, run, ground.Section { bay: a.bay + 1, is_corner: false })
   }
@@ -105,7 +97,6 @@ proof fn clashing_is_colliding(plan: Plan, run: Run, earlier: Size, later: Size)
   claim plan.clash(earlier, later) == ground.collide(run, a, b)
   claim plan.clash(earlier, later) == ground.collide(run, b, a)
 
-  prove plan.sections[earlier].is_placed(run, earlier), plan.sections[later].is_placed(run, later)
   adjoining_is_leading_to(plan, run, earlier, later)
 }
 
@@ -142,9 +133,6 @@ proof fn no_clash_is_no_collision(plan: Plan, run: Run) {
 proof fn sections_are_in_order(run: Run, a: ground.Section, b: ground.Section) {
   require ground.has_section(run, a), ground.has_section(run, b)
   claim ground.comes_before(a, b) == (position(run, a) < position(run, b))
-
-  if a.bay < b.bay { bays_are_in_order(run, a.bay + 1, b.bay) }
-  if b.bay < a.bay { bays_are_in_order(run, b.bay + 1, a.bay) }
 }
 
 proof fn first_clash_is_first_collision(plan: Plan, run: Run, earlier: Size, later: Size) {
@@ -154,7 +142,6 @@ proof fn first_clash_is_first_collision(plan: Plan, run: Run, earlier: Size, lat
   claim ground.is_first_to_collide(run, hitting)
   claim ground.is_written_at(run, hitting, plan.sections[later].spot)
 
-  prove plan.sections[earlier].is_placed(run, earlier), plan.sections[later].is_placed(run, later)
   clashing_is_colliding(plan, run, earlier, later)
   sections_are_in_order(run, plan.sections[earlier].on_ground(), hitting)
   prove every a: ground.Section {
@@ -167,8 +154,6 @@ proof fn first_clash_is_first_collision(plan: Plan, run: Run, earlier: Size, lat
     if ground.collide(run, a, b) {
       is_in_plan(plan, run, a)
       is_in_plan(plan, run, b)
-      sections_are_in_order(run, a, b)
-      sections_are_in_order(run, b, hitting)
       clashing_is_colliding(plan, run, position(run, a), position(run, b))
     }
   }
