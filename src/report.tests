@@ -48,6 +48,11 @@ test "a long line is cut around the spot" {
     == ["job:1:401", "  ...{"2@1 ".repeat(15)}oops{" 2@1".repeat(14)}...", "{" ".repeat(65)}^^^^"]
 }
 
+test "a line that just fits isn't cut, and an underline stops where the line is" {
+  expect shown("2@1 ".repeat(15) + "o".repeat(each(60, 99)))[2] == " ".repeat(62) + "^".repeat(60)
+  expect shown("2@1 ".repeat(15) + "o".repeat(60))[1] == "  {"2@1 ".repeat(15)}{"o".repeat(60)}"
+}
+
 test "a mistake after a comment on its own line is counted in characters" {
   // Only a line break that isn't LF or CR can end a comment partway along a line.
   expect shown("2@1 # café\u{c}3@1") == ["job:1:11", "  2@1 # café\u{fffd}3@1", "            ^"]

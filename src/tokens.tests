@@ -12,6 +12,11 @@ test "a comment ends with its line" {
   expect texts("1 # note\u{2028}3") == ["1", "\u{2028}", "3"]
 }
 
+test "no kind of line break lets a comment hide what follows" {
+  line_break = each("\u{b}", "\u{c}", "\u{85}", "\u{2028}", "\u{2029}")
+  expect texts("1 # note{line_break}3") == ["1", line_break, "3"]
+}
+
 test "the end of the job is just after its last token" {
   var tokens = Tokens("12  # note\n")
   _ = tokens.advance()

@@ -36,3 +36,17 @@ expect_text out '2.4@3'
 # The largest job, with every size at its limit.
 expect_exit 0 "$PROGRAM" -e 'width 6.4 lift-height 6.4 4x(24999x6.4@1000 L) close'
 expect_text out 'Total: 200000 standards, 200000000 ledgers, 100000000 transoms'
+
+# The longest run with no repeats, from a file and from a pipe. A job that's cut short could still
+# be a valid one, so only the totals show that all of it was read.
+awk 'BEGIN { for (bay = 1; bay <= 100000; bay++) print "2.438@3  # bay " bay }' > long
+long_total='Total: 200002 standards, 600000 ledgers, 300003 transoms'
+expect_exit 0 "$PROGRAM" long
+expect_text out "$long_total"
+cat long | expect_exit 0 "$PROGRAM"
+expect_text out "$long_total"
+
+echo '2.438@3' >> long
+expect_exit 1 "$PROGRAM" long
+expect_text err 'long:100001:1: error: this takes the run past 100,000'
+test ! -s out
