@@ -13,6 +13,7 @@
 5. A job with a mistake gets an error that points to the spot, and nothing that I could load from.
 
 ## Other rules
-- Only one mistake is reported. Mistakes in the writing come first, then a run that doesn't close, and then a run that hits itself.
-- A line ends at LF, CR LF or a lone CR, and a byte-order mark at the start is ignored.
+- Only one mistake is reported. Mistakes in the writing come first, then a return that lacks a bay on one side, then a run that doesn't close, and then a run that hits itself.
+- The 0.05 m between bays is measured square to the walls, so two corners that are 0.04 m apart both ways are too close.
+- A line ends at LF, CR LF or a lone CR, and a column counts characters. A byte-order mark at the start is ignored, however the job is given.
 - Outside comments, the notation is ASCII. A comment may hold any bytes, but a Unicode line break ends it and is refused, so that it can't hide the bays that follow.

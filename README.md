@@ -78,12 +78,28 @@ It exits with 0 for a list, 1 for a mistake in the job, 2 for a wrong option or 
 
 ## What's proved and what's tested
 
-Proved, for every run once it has been read:
+The proofs begin once a job has been read into a run, and end where its counts are handed over to be printed. They're stated against src/ground.stet, which says where each bay's four standards stand and shares no logic with the code. Read that file as part of them. Here "bay" includes corner bays.
 
-- The standards and transoms that are counted are those that each bay and corner bay would need alone, less one for each that two share, including at corners and where the run closes.
-- Each standard is counted at the height of the tallest bay or corner bay that it carries.
-- Each bay and corner bay is counted two ledgers of its own length at each lift.
-- Given where the bays were placed, the layout passes exactly when no two are too close without being neighbours, and a closed run ends at its start.
-- The list is only written after the job has been read and its layout has passed.
+Proved, for every run:
 
-Only tested: reading the notation and expanding repeats; placing the bays, and judging which are neighbours or too close; the wording and position of errors; and turning the counts into the printed list. The tests compare that list, and which layouts are refused, with a separate model that erects generated scaffolds piece by piece. Arithmetic and indexes that aren't proved safe are checked at run time.
+- It gets a list exactly when it ends at its start if it says `close`, and any two bays that aren't neighbours have 0.05 m between them, in whichever direction. Neighbours touch and never overlap.
+- If it's refused, the error's spot is `close` when it doesn't close, and otherwise the first bay or return that runs into an earlier one.
+
+Proved, for every run that gets a list:
+
+- One standard is counted for each place where any bay has a corner, however many bays meet there. Its height is that of the tallest bay that stands on it.
+- The transoms are the two at each lift that each bay would need alone, less one at each lift that two neighbours both reach, including at corners and where the run closes.
+- Each bay is counted two ledgers of its own length at each lift.
+
+Proved of the command: apart from `--help`, it writes to standard output at most once, and that's the list for the run that it read and passed. After a mistake it prints an error and exits with 1, and if it made a list, it exits with 0 only once that's written.
+
+Two steps of reading are proved by themselves: a repeat gives exactly its copies or fails at the limit of 100,000, and joining returns to their bays loses and reorders nothing. Which steps they're given is only tested.
+
+Only tested:
+
+- **Reading the notation,** with its nested repeats, its limits and the spots of its mistakes. A second reader (src/reference.tests) has to give the same run or the same spot, on generated and damaged jobs.
+- **Turning the counts into the printed list, and the reason given for a refused layout.** A model that erects a scaffold piece by piece (src/model.tests) has to give the same words, to the millimetre.
+- **An error's line, column and underline,** on damaged jobs. The wording of mistakes in the notation, and how a long line is cut, are tested only on examples.
+- **Reading all of a file or a pipe,** with a job of 100,000 lines.
+
+Arithmetic and indexes that aren't proved safe are checked at run time, and the proofs don't rule out a crash.
