@@ -82,7 +82,7 @@ The proofs begin once a job has been read into a run, and end where its counts a
 
 Proved, for every run:
 
-- It gets a list exactly when it ends at its start if it says `close`, and any two bays that aren't neighbours have 0.05 m between them, in whichever direction. Neighbours touch and never overlap.
+- It's refused if it says `close` and doesn't end at its start, or if two bays that aren't neighbours have less than 0.05 m between them, whichever way they face. Otherwise it gets a list, and its neighbouring bays touch without overlapping.
 - If it's refused, the error's spot is `close` when it doesn't close, and otherwise the first bay or return that runs into an earlier one.
 
 Proved, for every run that gets a list:
