@@ -47,7 +47,8 @@ fn Frame.after_return(self, turn: Turn, width: Metres) -> Frame {
   Frame { left, heading: @heading.turned(turn) }
 }
 
-data Footprint { west: Metres, east: Metres, south: Metres, north: Metres }
+type Footprint { west: Metres, east: Metres, south: Metres, north: Metres }
+  claim @west <= @east and @south <= @north
 
 fn Frame.footprint(self, length: Metres, width: Metres) -> Footprint {
   far = @far_right(length, width)
@@ -57,17 +58,6 @@ fn Frame.footprint(self, length: Metres, width: Metres) -> Footprint {
     south: min(@left.north, far.north),
     north: max(@left.north, far.north),
   }
-}
-
-spec fn Footprint.covers(self, other: Footprint) -> Bool {
-  @west <= other.west and other.east <= @east and @south <= other.south and other.north <= @north
-}
-
-fn Footprint.grow_to_cover(edit self, other: Footprint) {
-  @west = min(@west, other.west)
-  @east = max(@east, other.east)
-  @south = min(@south, other.south)
-  @north = max(@north, other.north)
 }
 
 // Footprints run through the centres of tubes, so they need a tube's thickness between them.
@@ -134,7 +124,41 @@ spec fn Plan.has_no_clash_before(self, end: Int) -> Bool {
   }
 }
 
-const stretch_size = 256
+// The ground is divided into square plots. Smaller ones would hold fewer of the smallest bays, but
+// the largest would lie on more of them.
+const plot_size: Metres = 3.2
+
+data Plot { column: Int, row: Int }
+
+fn plot_number(distance: Metres) -> Int { distance.units.floor_div(plot_size.units) }
+
+// The plots that it lies on, once it's a tube's thickness larger to the east and north. So two
+// footprints that aren't clear always have a plot in common.
+fn Footprint.plots(self) -> List<Plot> {
+  claim every plot: Plot {
+    if @reaches(plot) { result.has(plot) }
+  }
+
+  var plots = List<Plot>()
+  for column in plot_number(@west)..plot_number(@east + tube_thickness) + 1 {
+    invariant every plot: Plot {
+      if @reaches(plot) and plot.column < column { plots.has(plot) }
+    }
+
+    for row in plot_number(@south)..plot_number(@north + tube_thickness) + 1 {
+      invariant every plot: Plot {
+        if @reaches(plot) and (plot.column, plot.row) < (column, row) { plots.has(plot) }
+      }
+
+      plots.push(Plot { column, row })
+    }
+  }
+
+  plots
+}
+
+// The positions in the plan of the sections that lie on each plot.
+type Occupants = Map<Plot, List<Size>>
 
 // Finds the first section that runs into an earlier one, and returns the earlier one first.
 fn Plan.find_clash(self) -> (Size, Size)? {
@@ -142,38 +166,66 @@ fn Plan.find_clash(self) -> (Size, Size)? {
   claim if result is some((_, hitting)) { @has_no_clash_before(hitting) }
   claim (result is none) == @has_no_clash_before(@sections.size)
 
-  // Consecutive sections lie close together, so one outline rules out a whole stretch of them.
-  var outlines = List<Footprint>()
+  // Those that are recorded don't overlap, so a plot only has room for so many.
+  var occupants: Occupants = Map()
   for later, section in @sections {
-    invariant outlines.size == later.ceil_div(stretch_size)
-    invariant every done in 0..later {
-      outlines[done / stretch_size].covers(@sections[done].footprint)
-    }
+    invariant @has_no_clash_before(later)
+    invariant @is_recorded_before(later, occupants)
 
-    invariant every done in 0..later {
-      every hit in 0..done { not @clash(hit, done) }
-    }
+    plots = section.footprint.plots()
+    if @first_hit_by(later, plots, occupants) is some(earlier) { return (earlier, later) }
+    for at, plot in plots {
+      invariant @is_recorded_before(later, occupants)
+      invariant every done in plots[..at] { is_listed(occupants, done, later) }
 
-    for stretch, outline in outlines {
-      invariant every hit in 0..stretch * stretch_size { not @clash(hit, later) }
-
-      if are_clear(outline, section.footprint) { continue }
-      for earlier in stretch * stretch_size..min((stretch + 1) * stretch_size, later) {
-        invariant every hit in 0..earlier { not @clash(hit, later) }
-
-        if are_clear(@sections[earlier].footprint, section.footprint) { continue }
-        if not @adjoin(earlier, later) { return (earlier, later) }
-      }
-    }
-
-    if later % stretch_size == 0 {
-      outlines.push(section.footprint)
-    } else {
-      outlines[later / stretch_size].grow_to_cover(section.footprint)
+      occupants.get_or_insert(plot, []).push(later)
     }
   }
 
   none
+}
+
+// The first of the earlier sections that this one runs into.
+fn Plan.first_hit_by(self, later: Size, plots: [Plot], occupants: Occupants) -> Size? {
+  require later < @sections.size
+  proved require @is_recorded_before(later, occupants)
+  proved require every plot: Plot {
+    if @sections[later].footprint.reaches(plot) { plots.has(plot) }
+  }
+
+  claim if result is some(hit) { @clash(hit, later) }
+  claim every earlier in 0..(result else later) { not @clash(earlier, later) }
+
+  var first = later
+  for at, plot in plots {
+    invariant first == later or @clash(first, later)
+    invariant every hit in 0..first {
+      every done in plots[..at] {
+        if is_listed(occupants, done, hit) { not @clash(hit, later) }
+      }
+    }
+
+    nearby = occupants.get(plot) else continue
+    for index, earlier in nearby {
+      invariant first == later or @clash(first, later)
+      invariant every hit in 0..first {
+        every done in plots[..at] {
+          if is_listed(occupants, done, hit) { not @clash(hit, later) }
+        }
+      }
+
+      invariant every hit in nearby[..index] { hit >= first or not @clash(hit, later) }
+
+      if are_clear(@sections[earlier].footprint, @sections[later].footprint) { continue }
+      if earlier < first and not @adjoin(earlier, later) { first = earlier }
+    }
+  }
+
+  prove every hit in 0..first { not @clash(hit, later) } by {
+    close_footprints_share_a_plot(@sections[hit].footprint, @sections[later].footprint)
+  }
+
+  if first < later { first } else { none }
 }
 
 // Fails with a Mistake if the run couldn't be built as it's written.

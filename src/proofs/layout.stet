@@ -158,3 +158,30 @@ proof fn first_clash_is_first_collision(plan: Plan, run: Run, earlier: Size, lat
     }
   }
 }
+
+spec fn Footprint.reaches(self, plot: Plot) -> Bool {
+  size = plot_size.units
+  @west.units.floor_div(size) <= plot.column <= (@east.units + 50).floor_div(size)
+    and @south.units.floor_div(size) <= plot.row <= (@north.units + 50).floor_div(size)
+}
+
+spec fn is_listed(occupants: Occupants, plot: Plot, position: Int) -> Bool {
+  occupants.get(plot) is some(positions) and any listed in positions { listed == position }
+}
+
+spec fn Plan.is_recorded_before(self, end: Int, occupants: Occupants) -> Bool {
+  every at, section in @sections {
+    every plot: Plot {
+      if at < end and section.footprint.reaches(plot) { is_listed(occupants, plot, at) }
+    }
+  }
+}
+
+proof fn close_footprints_share_a_plot(a: Footprint, b: Footprint) {
+  spec shared = Plot {
+    column: plot_number(max(a.west, b.west)),
+    row: plot_number(max(a.south, b.south)),
+  }
+
+  claim are_clear(a, b) or (a.reaches(shared) and b.reaches(shared))
+}
