@@ -141,10 +141,6 @@ fn Footprint.plots(self) -> List<Plot> {
 
   var plots = List<Plot>()
   for column in plot_number(@west)..plot_number(@east + tube_thickness) + 1 {
-    invariant every plot: Plot {
-      if @reaches(plot) and plot.column < column { plots.has(plot) }
-    }
-
     for row in plot_number(@south)..plot_number(@north + tube_thickness) + 1 {
       invariant every plot: Plot {
         if @reaches(plot) and (plot.column, plot.row) < (column, row) { plots.has(plot) }

@@ -59,9 +59,6 @@ proof fn is_in_plan(plan: Plan, run: Run, section: ground.Section) {
   require plan.shows(run), ground.has_section(run, section)
   claim 0 <= position(run, section) < plan.sections.size
   claim plan.sections[position(run, section)].on_ground() == section
-
-  found = plan.sections[position(run, section)].on_ground()
-  if section.bay < found.bay { bays_are_in_order(run, section.bay + 1, found.bay) }
 }
 
 proof fn adjoining_is_leading_to(plan: Plan, run: Run, earlier: Size, later: Size) {
@@ -82,10 +79,6 @@ proof fn adjoining_is_leading_to(plan: Plan, run: Run, earlier: Size, later: Siz
 
   if ground.turn_after(run, a.bay) is not none {
     is_in_plan(plan, run, ground.Section { bay: a.bay, is_corner: true })
-  }
-
-  if ground.turn_after(run, b.bay) is not none {
-    is_in_plan(plan, run, ground.Section { bay: b.bay, is_corner: true })
   }
 }
 
@@ -142,7 +135,6 @@ proof fn first_clash_is_first_collision(plan: Plan, run: Run, earlier: Size, lat
   claim ground.is_first_to_collide(run, hitting)
   claim ground.is_written_at(run, hitting, plan.sections[later].spot)
 
-  clashing_is_colliding(plan, run, earlier, later)
   sections_are_in_order(run, plan.sections[earlier].on_ground(), hitting)
   prove every a: ground.Section {
     every b: ground.Section {
