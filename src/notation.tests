@@ -193,3 +193,9 @@ test "every job of five phrases or fewer is read as the reference does" {
     }
   }
 }
+
+test "an error doesn't ask for what's already there" {
+  expect outcome("2x2x2@1") == "2x2[x]2@1: expected `@` as in `2.4@3`, but found `x`"
+  expect outcome("2x(width 1 2@1)")
+    == "2x([width] 1 2@1): `width` applies to the whole run, so it goes at the start of the job"
+}
