@@ -199,3 +199,48 @@ test "an error doesn't ask for what's already there" {
   expect outcome("2x(width 1 2@1)")
     == "2x([width] 1 2@1): `width` applies to the whole run, so it goes at the start of the job"
 }
+
+// Some ending makes this a job that the reference reads.
+fn can_be_finished(start: Str) -> Bool {
+  brackets = ")".repeat(max(0, start.count("(") - start.count(")")))
+  ["", "2@1", "1", "1 2@1", "@1", "@1 2@1"].any(ending => {
+    reference_answer("{start} {ending}{brackets}") is :run(_)
+  })
+}
+
+// What a message says could have been written at its spot.
+fn offered_by(message: Str) -> List<Text> {
+  (wanted, some(_)) = message.cut_text(", but found") else return []
+  pieces = wanted.split('`').list()
+  var offers = List<Text>()
+  for at in 1..pieces.size by 2 {
+    if not pieces[at - 1].ends_with("as in ") { offers.push(pieces[at]) }
+  }
+
+  offers
+}
+
+test "whatever an error says it expected can be written at its spot" {
+  phrases = ["2@1", "2", "2.4", "L", "2x(", ")", "3x", "close", "width", "width 1"]
+  var starts: List<Text> = [""], offers_tried = Set<Text>(), refused = List<Text>()
+  for _ in 0..5 {
+    for start in starts {
+      for stray in ["?", "x", " ?"] {
+        job = start + stray
+        _ = read(job) catch mistake {
+          for offer in offered_by(mistake.message) {
+            offers_tried.add(offer)
+            mended = "{job[..mistake.spot.start]} {offer}"
+            if not can_be_finished(mended) { refused.push(mended) }
+          }
+        }
+      }
+    }
+
+    starts = starts.flat_map(start => phrases.map(phrase => "{start} {phrase}"))
+    starts.retain(start => can_be_finished(start))
+  }
+
+  expect refused.first_items(8) == []
+  expect offers_tried == Set.of(["2.4@3", "@", "x", "(", "L", "R", "close"].map(word => Text(word)))
+}
