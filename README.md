@@ -28,8 +28,8 @@ A job is one run, written in the order that you'd walk along it. Lengths are in 
 | `4x2.4@3` | four such bays |
 | `2x(2.4@3 1.8@2)` | everything in the brackets, twice. They can hold returns and other repeats |
 | `close` | last of all: the run joins its own start, after a return or partway along a wall |
-| `width 0.73` | before the first bay: the scaffold's width, which is otherwise 1.2 |
-| `lift-height 1.5` | before the first bay: the height of each lift, which is otherwise 2 |
+| `width 0.73` | at the start: the scaffold's width, which is otherwise 1.2 |
+| `lift-height 1.5` | at the start: the height of each lift, which is otherwise 2 |
 | `# note` | a comment, to the end of the line |
 
 This job goes all the way round a house with a gable at each end:

@@ -15,8 +15,8 @@ import ./report
 //   4x2.4@3          four such bays
 //   2x(2.4@3 L)      everything in the brackets, twice
 //   close            last of all: the run joins its own start
-//   width 1.2        before the first bay: the scaffold's width (1.2 if not given)
-//   lift-height 2    before the first bay: each lift's height (2 if not given)
+//   width 1.2        at the start: the scaffold's width (1.2 if not given)
+//   lift-height 2    at the start: each lift's height (2 if not given)
 data Options {
   file: cli.FileOrDash?,
   job: Text?,  // read the job from this argument

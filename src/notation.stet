@@ -65,7 +65,7 @@ fn read_steps(edit input: Tokens) -> List<Step> {
 
       repeat(edit steps, group.first_step, group.times, group.count)
     } else if token.kind != :number {
-      fail out_of_place(token)
+      fail out_of_place(token, steps, is_in_brackets: not groups.is_empty())
     } else if input.eat("x") {
       times = read_count(token, "repeats")
       if input.next.reads("(") {
@@ -73,11 +73,11 @@ fn read_steps(edit input: Tokens) -> List<Step> {
       } else {
         first = input.advance()
         if first.kind != :number { fail first.unexpected("a bay or `(` after `x`") }
-        steps.push(:bay(read_bay(first, edit input)))
+        steps.push(:bay(read_bay(first, edit input, is_repeated: true)))
         repeat(edit steps, steps.size - 1, times, token)
       }
     } else {
-      steps.push(:bay(read_bay(token, edit input)))
+      steps.push(:bay(read_bay(token, edit input, is_repeated: false)))
     }
 
     if steps.size > scaffold.max_bays_and_returns { fail too_many_steps(token) }
@@ -91,14 +91,23 @@ fn read_steps(edit input: Tokens) -> List<Step> {
   steps
 }
 
-fn out_of_place(token: Token) -> Mistake {
+fn out_of_place(token: Token, steps: [Step], is_in_brackets: Bool) -> Mistake {
   if is_setting(token) {
-    token.mistake("`{token.text}` applies to the whole run, so it goes before the first bay")
+    token.mistake("`{token.text}` applies to the whole run, so it goes at the start of the job")
   } else if token.reads("(") {
     token.mistake("brackets need a count before them, as in `2x(2.4@3 L)`")
   } else {
-    token.unexpected("a bay such as `2.4@3`, `L`, `R` or `close`")
+    var wanted: List<Text> = ["a bay such as `2.4@3`"]
+    if steps.last() is some(:bay(_)) { wanted.extend(["`L`", "`R`"]) }
+    if not steps.is_empty() and not is_in_brackets { wanted.push("`close`") }
+    token.unexpected(one_of(wanted))
   }
+}
+
+// Gives "a", "a or b" or "a, b or c".
+fn one_of(choices: [Text]) -> Text {
+  last = choices.size - 1
+  if last == 0 { choices[0] } else { "{choices[..last].join(", ")} or {choices[last]}" }
 }
 
 // Makes the steps from `first` onward appear `times` times in all.
@@ -123,12 +132,14 @@ fn too_many_steps(token: Token) -> Mistake {
   token.mistake("this takes the run past {limit} bays and returns")
 }
 
-fn read_bay(first: Token, edit input: Tokens) -> Bay {
+fn read_bay(first: Token, edit input: Tokens, is_repeated: Bool) -> Bay {
   if not input.eat("@") {
     // In `2.4m@3` the fault is what touches the number, but in `3 2.4@2` it's the lone number.
     is_touching = input.next.kind != :end_of_job and input.next.spot.start == first.spot.end
     if is_touching {
-      fail input.next.unexpected("`@` as in `2.4@3`, or `x` as in `4x2.4@3`")
+      may_be_count = not is_repeated and not first.text.has('.')
+      or_x = if may_be_count { ", or `x` as in `4x2.4@3`" } else { "" }
+      fail input.next.unexpected("`@` as in `2.4@3`{or_x}")
     }
 
     fail first.mistake("a bay needs a length, `@` and its lifts, as in `2.4@3`")

@@ -200,6 +200,14 @@ test "an error doesn't ask for what's already there" {
     == "2x([width] 1 2@1): `width` applies to the whole run, so it goes at the start of the job"
 }
 
+test "a stray word is told what could stand in its place" {
+  bay = "expected a bay such as `2.4@3`"
+  expect outcome("m") == "[m]: {bay}, but found `m`"
+  expect outcome("2@1 m") == "2@1 [m]: {bay}, `L`, `R` or `close`, but found `m`"
+  expect outcome("2@1 L m") == "2@1 L [m]: {bay} or `close`, but found `m`"
+  expect outcome("2x(2@1 m)") == "2x(2@1 [m]): {bay}, `L` or `R`, but found `m`"
+}
+
 // Some ending makes this a job that the reference reads.
 fn can_be_finished(start: Str) -> Bool {
   brackets = ")".repeat(max(0, start.count("(") - start.count(")")))
@@ -214,7 +222,8 @@ fn offered_by(message: Str) -> List<Text> {
   pieces = wanted.split('`').list()
   var offers = List<Text>()
   for at in 1..pieces.size by 2 {
-    if not pieces[at - 1].ends_with("as in ") { offers.push(pieces[at]) }
+    is_context = pieces[at - 1].ends_with("as in ") or pieces[at - 1].ends_with("after ")
+    if not is_context { offers.push(pieces[at]) }
   }
 
   offers
