@@ -253,3 +253,11 @@ test "whatever an error says it expected can be written at its spot" {
   expect refused.first_items(8) == []
   expect offers_tried == Set.of(["2.4@3", "@", "x", "(", "L", "R", "close"].map(word => Text(word)))
 }
+
+test "a number that's left out isn't taken from the next bay" {
+  lifts = "expected a whole number of lifts, but found the start of"
+  expect outcome("2.4@ 2@3") == "2.4@ [2]@3: {lifts} a bay"
+  expect outcome("2.4@\n3x1.8@2") == "2.4@\n[3]x1.8@2: {lifts} a repeat"
+  expect outcome("width\n2.4@3")
+    == "width\n[2.4]@3: expected the width in metres, but found the start of a bay"
+}
