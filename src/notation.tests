@@ -261,3 +261,28 @@ test "a number that's left out isn't taken from the next bay" {
   expect outcome("width\n2.4@3")
     == "width\n[2.4]@3: expected the width in metres, but found the start of a bay"
 }
+
+// Spaces the words as README.md does, with gaps between bays and none inside one.
+fn spaced(words: [Text], gap: Str) -> List<Text> {
+  List.filled_by(words.size, at => {
+    is_attached = words[at] is "@" | "x" | "(" or words.get(at + 1) is some("@" | "x")
+    if is_attached { words[at] } else { words[at] + gap }
+  })
+}
+
+test "a number that's left out is reported where it should have been" (
+  pieces: List<Piece>,
+  gap: u8,
+) {
+  between = gaps[Int(gap) % gaps.size]
+  words: List<Text> =
+    ["width", "1", "lift-height", "1.5"] + words_for(pieces.first_items(8)) + ["close"]
+  written = spaced(words, between)
+  for at, word in words {
+    if word.to_float() is none { continue }
+    before = written[..at].join("") + written[at].trim_prefix(word)
+    job = before + written[at + 1..].join("")
+    place = Where { start: before.size, end: before.size + words[at + 1].size }
+    expect (job, real_answer(job)) == (job, Answer.mistake(place))
+  }
+}
