@@ -18,7 +18,8 @@ pub fn read(job: Str) -> Run {
     name = input.advance()
     edit setting = if name.reads("width") { width } else { lift_height }
     if setting is not none { fail name.mistake("`{name.text}` is already set") }
-    setting = read_span(input.advance(), "the {name.text.lower_ascii()}")
+    what = "the {name.text.lower_ascii()}"
+    setting = read_span(value_after(name, edit input, "{what} in metres"), what)
   }
 
   steps = read_steps(edit input)
@@ -133,23 +134,39 @@ fn too_many_steps(token: Token) -> Mistake {
 }
 
 fn read_bay(first: Token, edit input: Tokens, is_repeated: Bool) -> Bay {
-  if not input.eat("@") {
+  sign = input.advance()
+  if not sign.reads("@") {
     // In `2.4m@3` the fault is what touches the number, but in `3 2.4@2` it's the lone number.
-    is_touching = input.next.kind != :end_of_job and input.next.spot.start == first.spot.end
-    if is_touching {
+    if first.touches(sign) {
       may_be_count = not is_repeated and not first.text.has('.')
       or_x = if may_be_count { ", or `x` as in `4x2.4@3`" } else { "" }
-      fail input.next.unexpected("`@` as in `2.4@3`{or_x}")
+      fail sign.unexpected("`@` as in `2.4@3`{or_x}")
     }
 
     fail first.mistake("a bay needs a length, `@` and its lifts, as in `2.4@3`")
   }
 
   length = read_span(first, "a bay's length")
-  last = input.advance()
+  last = value_after(sign, edit input, "a whole number of lifts")
   lifts = Lifts.of(read_count(last, "lifts"))
     else fail last.mistake("a bay can't have more than {scaffold.max_lifts.with_commas()} lifts")
   Bay { length, lifts, corner: none, spot: Spot { start: first.spot.start, end: last.spot.end } }
+}
+
+// A number belongs with what it touches, so in `2.4@ 2@3` the first bay has no lifts.
+fn value_after(before: Token, edit input: Tokens, wanted: Str) -> Token {
+  value = input.advance()
+  if value.kind == :number and not before.touches(value) and value.touches(input.next) {
+    if input.next.reads("@") {
+      fail value.mistake("expected {wanted}, but found the start of a bay")
+    }
+
+    if input.next.reads("x") {
+      fail value.mistake("expected {wanted}, but found the start of a repeat")
+    }
+  }
+
+  value
 }
 
 fn read_span(token: Token, name: Str) -> Span {

@@ -260,6 +260,10 @@ test "a number that's left out isn't taken from the next bay" {
   expect outcome("2.4@\n3x1.8@2") == "2.4@\n[3]x1.8@2: {lifts} a repeat"
   expect outcome("width\n2.4@3")
     == "width\n[2.4]@3: expected the width in metres, but found the start of a bay"
+
+  // Here the number is no closer to what follows it, so it's what follows that's wrong.
+  expect outcome("2.4 @ 3 x 2").starts_with("2.4 @ 3 [x] 2: expected a bay")
+  expect outcome("2.4@32@3").starts_with("2.4@32[@]3: expected a bay")
 }
 
 // Spaces the words as README.md does, with gaps between bays and none inside one.

@@ -55,6 +55,16 @@ fn Reader.next(edit self) -> Word {
   word
 }
 
+// The word that a setting or `@` needs after it, unless that's written as the start of another
+// step.
+fn Reader.value(edit self) -> Word {
+  gap_start = @words[@at - 1].place.end
+  word = @next()
+  starts_a_step = @peek().text is "@" | "x" and @peek().place.start == word.place.end
+  if starts_a_step and word.place.start > gap_start { fail word.place }
+  word
+}
+
 fn Word.is_number(self) -> Bool { not @text.is_empty() and @text.chars.all(is_numeric) }
 
 fn Word.count(self) -> Int {
@@ -78,7 +88,7 @@ pub fn read(job: Str) -> Reading {
   while reader.peek().text is "width" | "lift-height" {
     name = reader.next()
     if settings.has(name.text) { fail name.place }
-    settings[name.text] = reader.next().millimetres()
+    settings[name.text] = reader.value().millimetres()
   }
 
   reader.read_steps()
@@ -143,7 +153,7 @@ fn Reader.read_bay(edit self, length: Word) {
   }
 
   millimetres = length.millimetres()
-  last = @next()
+  last = @value()
   lifts = last.count()
   if lifts > 1000 { fail last.place }
   @steps.push((:bay(millimetres, lifts), Where { start: length.place.start, end: last.place.end }))

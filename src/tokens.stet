@@ -9,6 +9,11 @@ pub data Token { kind: Kind, text: Text, spot: Spot }
 // The notation's words may be written in either case.
 pub fn Token.reads(self, text: Str) -> Bool { @text.equals_no_case_ascii(text) }
 
+// Not even a space comes between them.
+pub fn Token.touches(self, next: Token) -> Bool {
+  next.kind != :end_of_job and next.spot.start == @spot.end
+}
+
 pub fn Token.mistake(self, message: Str) -> Mistake { Mistake { spot: @spot, message } }
 
 pub fn Token.unexpected(self, wanted: Str) -> Mistake {
