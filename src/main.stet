@@ -48,6 +48,10 @@ fn parts_list_for(job: Str) -> Text {
       }
   }
 
+  // A mistake is passed on as it was found.
+  claim after notation.read(_) failed mistake { fails mistake }
+  claim after layout.check(_) failed mistake { fails mistake }
+
   run = notation.read(job)
   layout.check(run)
   report.parts_list(run, parts.count(run))
@@ -66,11 +70,19 @@ fn main() -> u8 {
     }
   }
 
-  // A mistake is reported, and success means that the list was written.
-  claim after parts_list_for(_) failed _ { result == 1 and io.print_error called }
-  claim if result == 0 {
-    after parts_list_for(_) returned _ { io.write_stdout returned _ }
+  // The job is read, and gets its list or its mistake, which is shown in that same text.
+  claim cli.read called
+  claim after cli.read<Options>(_) returned given { read_job(given) called }
+  claim after read_job(_) returned text { parts_list_for(text) called }
+  claim after parts_list_for(_) returned made { io.write_stdout(made.bytes) called }
+  claim after parts_list_for(given) failed mistake {
+    result == 1 and any report.explanation(explained, _, shown_in) returned text {
+      explained == mistake and shown_in == given and io.print_error(text) called
+    }
   }
+
+  // Once the command line is accepted, success means just that the list was written.
+  claim if cli.read returned _ { (result == 0) == (io.write_stdout returned _) }
 
   options = cli.read<Options>("scaffold", reject_repeats: true) catch e { return cli.report(e) }
   job = read_job(options) catch e { return io.report(2, "scaffold: {e}") }
