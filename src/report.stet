@@ -43,6 +43,9 @@ const context_bytes = 60
 
 // Names the line and column, and then shows that line with the spot underlined.
 pub fn explanation(mistake: Mistake, source_name: Str, job: Str) -> Text {
+  // The mistake has to be one that was found in this job.
+  require job.slice(mistake.spot.start, mistake.spot.end) is not none
+
   Spot { start, end } = mistake.spot
   above = job[..start].replace("\r\n", "\n").replace("\r", "\n")
   line_number = above.count("\n") + 1
