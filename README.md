@@ -69,7 +69,7 @@ A job with a mistake gets an error and no list:
 
 Besides anything that isn't in the notation, it refuses:
 
-- a run that crosses itself, or comes within 0.05 m (a tube's thickness) of itself
+- a run that crosses itself, or comes within 0.05 m (a tube's thickness) of itself, measured square to the walls
 - `close` where the run isn't exactly back at its start, and a run that meets its start without `close`
 - a bay length, width or lift height under 0.05 m or over 6.4 m (the longest tube)
 - zero lifts or repeats, more than 1,000 lifts, or more than 100,000 bays and returns
@@ -78,20 +78,20 @@ It exits with 0 for a list, 1 for a mistake in the job, 2 for a wrong option or 
 
 ## What's proved and what's tested
 
-The proofs begin once a job has been read into a run, and end where its counts are handed over to be printed. They're stated against src/ground.stet, which says where each bay's four standards stand and shares no logic with the code. Read that file as part of them. Here "bay" includes corner bays.
+The proofs begin once a job has been read into a run, and end where its counts are handed over to be printed. Those on the layout and the standards are stated against src/ground.stet, which says where each bay's four standards stand. Those on ledgers and transoms go bay by bay along the run, by the definitions at the end of src/parts.stet. Neither shares logic with the code, so read both as part of the proofs. Here "bay" includes corner bays.
 
 Proved, for every run:
 
-- It's refused if it says `close` and doesn't end at its start, or if two bays that aren't neighbours have less than 0.05 m between them, whichever way they face. Otherwise it gets a list, and its neighbouring bays touch without overlapping.
+- It's refused if it says `close` and doesn't end at its start, or if two bays that aren't neighbours have less than 0.05 m between them, measured square to the walls. Otherwise it gets a list, and its neighbouring bays touch without overlapping.
 - If it's refused, the error's spot is `close` when it doesn't close, and otherwise the first bay or return that runs into an earlier one.
 
 Proved, for every run that gets a list:
 
 - One standard is counted for each place where any bay has a corner, however many bays meet there. Its height is that of the tallest bay that stands on it.
-- The transoms are the two at each lift that each bay would need alone, less one at each lift that two neighbours both reach, including at corners and where the run closes.
+- The transoms are the two at each lift that each bay would need alone, less one at each lift that a bay and the next both reach, including at corners and where the run closes. That those two transoms are in the same place is only tested.
 - Each bay is counted two ledgers of its own length at each lift.
 
-Proved of the command: apart from `--help`, it writes to standard output at most once, and that's the list for the run that it read and passed. After a mistake it prints an error and exits with 1, and if it made a list, it exits with 0 only once that's written.
+Proved of the command: apart from `--help`, it writes to standard output at most once, and that's the list for the run that it read and passed. For every job that it reads, it either tries to write that list, or prints the error for the mistake that was found in that job and exits with 1. Once it has accepted its command line, it exits with 0 exactly when the list has been written.
 
 Two steps of reading are proved by themselves: a repeat gives exactly its copies or fails at the limit of 100,000, and joining returns to their bays loses and reorders nothing. Which steps they're given is only tested.
 
@@ -99,7 +99,8 @@ Only tested:
 
 - **Reading the notation,** with its nested repeats, its limits and the spots of its mistakes. A second reader (src/reference.tests) has to give the same run or the same spot, on generated and damaged jobs.
 - **Turning the counts into the printed list, and the reason given for a refused layout.** A model that erects a scaffold piece by piece (src/model.tests) has to give the same words, to the millimetre.
-- **An error's line, column and underline,** on damaged jobs. The wording of mistakes in the notation, and how a long line is cut, are tested only on examples.
+- **An error's line, column and underline,** on damaged jobs. A number that's left out has to be reported at the gap, and whatever an error says it expected has to be allowed there. The rest of the wording, and how a long line is cut, are tested only on examples.
 - **Reading all of a file or a pipe,** with a job of 100,000 lines.
+- **Speed,** with the largest jobs packed into stairs, rows and spirals (test/speed.sh).
 
 Arithmetic and indexes that aren't proved safe are checked at run time, and the proofs don't rule out a crash.

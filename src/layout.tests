@@ -71,3 +71,10 @@ test "a bay is hit however far back it is" {
   expect outcome("width 1 600x3@1 L 1@1 L {600 - hit}x3@1 1@1 L 2@1")
     .ends_with("runs into bay {hit}")
 }
+
+test "the room between two corners is measured square to the walls" {
+  // The last bay ends just short of the first, and just to one side of it.
+  expect outcome("2@1 L 2@1 L 2.04@1 L 1.96@1").ends_with("bay 4 runs into bay 1")
+  expect outcome("2@1 L 2@1 L 2.05@1 L 1.96@1") == "ok"
+  expect outcome("2@1 L 2@1 L 2.04@1 L 1.95@1") == "ok"
+}
