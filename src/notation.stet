@@ -1,10 +1,10 @@
 // Reads the notation, which README.md describes.
 //
 //     job     = setting* step+ "close"?
-//     setting = ("width" | "lift-height") metres
+//     setting = ("width" | "lift-height") metres | "stock" "(" metres+ ")"
 //     step    = bay | "L" | "R" | count "x" bay | count "x" "(" step+ ")"
 //     bay     = metres "@" lifts
-import ./scaffold { Bay, Lifts, Metres, Mistake, Return, Run, Span, Spot, Turn }
+import ./scaffold { Bay, Lifts, Metres, Mistake, Return, Run, Span, Spot, Stock, Turn }
 import ./tokens { Token, Tokens }
 
 const default_width: Span = 1.2
@@ -13,11 +13,17 @@ const default_lift_height: Span = 2
 type Step = bay(Bay) | corner(Return)
 
 pub fn read(job: Str) -> Run {
-  var input = Tokens(job), width: Span? = none, lift_height: Span? = none
+  var input = Tokens(job), width: Span? = none, lift_height: Span? = none, stock: Stock? = none
   while is_setting(input.next) {
     name = input.advance()
+    if name.reads("stock") {
+      if stock is not none { fail already_set(name) }
+      stock = Stock { lengths: read_stock_lengths(edit input), spot: name.spot }
+      continue
+    }
+
     edit setting = if name.reads("width") { width } else { lift_height }
-    if setting is not none { fail name.mistake("`{name.text}` is already set") }
+    if setting is not none { fail already_set(name) }
     what = "the {name.text.lower_ascii()}"
     setting = read_span(value_after(name, edit input, "{what} in metres"), what)
   }
@@ -37,12 +43,49 @@ pub fn read(job: Str) -> Run {
   Run {
     width: width else default_width,
     lift_height: lift_height else default_lift_height,
+    stock,
     bays,
     close,
   }
 }
 
-fn is_setting(token: Token) -> Bool { token.reads("width") or token.reads("lift-height") }
+fn is_setting(token: Token) -> Bool {
+  token.reads("width") or token.reads("lift-height") or token.reads("stock")
+}
+
+fn already_set(name: Token) -> Mistake { name.mistake("`{name.text}` is already set") }
+
+fn read_stock_lengths(edit input: Tokens) -> List<Span> {
+  var previous = input.advance(), lengths = List<Span>()
+  if not previous.reads("(") { fail previous.unexpected("`(` as in `stock (6.4 3 1.5)`") }
+
+  while lengths.is_empty() or not input.eat(")") {
+    is_full = lengths.size == scaffold.max_stock_lengths
+    wanted = if is_full {
+      "`)`"
+    } else if lengths.is_empty() {
+      "a tube's length in metres"
+    } else {
+      "a tube's length in metres or `)`"
+    }
+
+    token = value_after(previous, edit input, wanted)
+    if token.kind != :number { fail token.unexpected(wanted) }
+    if is_full {
+      fail token.mistake("the stock can't have more than {scaffold.max_stock_lengths} lengths")
+    }
+
+    length = read_span(token, "a tube's length")
+    if lengths.has(length) {
+      fail token.mistake("{scaffold.metres_text(length)} is already in the stock")
+    }
+
+    lengths.push(length)
+    previous = token
+  }
+
+  lengths
+}
 
 fn turn_of(token: Token) -> Turn? {
   if token.reads("L") { :left } else if token.reads("R") { :right } else { none }

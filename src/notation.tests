@@ -37,6 +37,48 @@ test "mistakes in settings" {
   expect outcome("lift-height").starts_with("lift-height[]: expected the lift-height in metres")
 }
 
+test "the stock goes among the other settings, with its lengths in any order" {
+  expect read("2@1").stock is none
+  job = each("stock (3 6.4 .05) width 1 2@1", "width 1 STOCK(3.0 # short\n6.4 0.05)2@1")
+  expect read(job).stock is some(stock) and stock.lengths == [3, 6.4, 0.05]
+  expect read(job).width == 1
+}
+
+test "mistakes in the stock" {
+  expect outcome("stock (3) stock (4) 2@1") == "stock (3) [stock] (4) 2@1: `stock` is already set"
+  expect outcome("2@1 stock (3)").starts_with("2@1 [stock] (3): `stock` applies to the whole run")
+  expect outcome("stock 3 2@1")
+    == "stock [3] 2@1: expected `(` as in `stock (6.4 3 1.5)`, but found `3`"
+  expect outcome("stock () 2@1")
+    == "stock ([)] 2@1: expected a tube's length in metres, but found `)`"
+  expect outcome("stock (3 1.5 3.0) 2.4@2")
+    == "stock (3 1.5 [3.0]) 2.4@2: 3 m is already in the stock"
+
+  wrong = each("0.049", "6.401")
+  expect outcome("stock (3 {wrong})").starts_with("stock (3 [{wrong}]): a tube's length must be")
+  expect outcome("stock (3.0001)").starts_with("stock ([3.0001]): expected a tube's length")
+}
+
+test "a stock whose `)` is left out doesn't take a length from the first bay" {
+  wanted = "expected a tube's length in metres or `)`, but found"
+  expect outcome("stock (3 1.5 3@2") == "stock (3 1.5 [3]@2: {wanted} the start of a bay"
+  expect outcome("stock (3\n4x2@2") == "stock (3\n[4]x2@2: {wanted} the start of a repeat"
+  expect outcome("stock (3 width 1 2@1") == "stock (3 [width] 1 2@1: {wanted} `width`"
+  expect outcome("stock (3, 1.5) 2@1") == "stock (3[,] 1.5) 2@1: {wanted} `,`"
+  expect outcome("stock (3") == "stock (3[]: {wanted} the end of the job"
+}
+
+test "a stock holds up to 20 lengths" {
+  twenty = "stock ({List.filled_by(20, at => in_metres(1000 + at)).join(" ")}"
+  expect outcome("{twenty}) 2@1") == "2@1"
+  expect outcome("{twenty} 3) 2@1")
+    == "{twenty} [3]) 2@1: the stock can't have more than 20 lengths"
+  expect outcome("{twenty} 2@1") == "{twenty} [2]@1: expected `)`, but found the start of a bay"
+  for ending in [") 2@1", " 3) 2@1", " 2@1"] {
+    expect real_answer(twenty + ending) == reference_answer(twenty + ending)
+  }
+}
+
 test "mistakes in a bay" {
   expect outcome("") == "[]: expected a bay, such as `2.4@3`, but found the end of the job"
   expect outcome("3 2.4@2") == "[3] 2.4@2: a bay needs a length, `@` and its lifts, as in `2.4@3`"
@@ -118,7 +160,8 @@ fn real_answer(job: Str) -> Answer {
   }
 
   if run.close is some(spot) { steps.push((:close, place_of(spot))) }
-  :run(Reading { width: run.width.units, lift_height: run.lift_height.units, steps })
+  stock = run.stock.map(given => (given.lengths.map(length => length.units), place_of(given.spot)))
+  :run(Reading { width: run.width.units, lift_height: run.lift_height.units, stock, steps })
 }
 
 fn reference_answer(job: Str) -> Answer {
@@ -165,7 +208,7 @@ test "nested repeats are written out as the reference does" (pieces: List<Piece>
 
 const stray_words = [
   "", "0", "1", "7", "1001", "100000", "0.049", "6.401", "1.5", "1.0005", "1.2.3", "@", "x", "X",
-  "(", ")", "L", "r", "close", "width", "lift-height", "m", "-", "é", "#",
+  "(", ")", "L", "r", "close", "width", "lift-height", "stock", "m", "-", "é", "#",
 ]
 
 test "a wrong word is pointed to as the reference does" (
@@ -173,6 +216,7 @@ test "a wrong word is pointed to as the reference does" (
   slips: List<(u8, u8, Bool)>,
 ) {
   var words: List<Text> = ["width", "1", "lift-height", "1.5"] + words_for(pieces) + ["close"]
+  if each(false, true) { words = ["stock", "(", "1.5", "3", ")"] + words }
   for (position, choice, is_added) in slips.first_items(2) {
     index = Int(position) % words.size
     stray = stray_words[Int(choice) % stray_words.size]
@@ -184,7 +228,11 @@ test "a wrong word is pointed to as the reference does" (
 }
 
 test "every job of five phrases or fewer is read as the reference does" {
-  phrases = ["2@1", "L", "2x(", ")", "3x", "close", "width 1"]
+  expect_all_as_referenced(["2@1", "L", "2x(", ")", "3x", "close", "width 1"])
+  expect_all_as_referenced(["2@1", "stock", "stock (2", "(", ")", "2", "3", "width 1"])
+}
+
+fn expect_all_as_referenced(phrases: [Str]) {
   var jobs: List<Text> = [""]
   for _ in 0..5 {
     jobs = jobs.flat_map(job => phrases.map(phrase => "{job} {phrase}"))
@@ -252,6 +300,15 @@ test "whatever an error says it expected can be written at its spot" {
 
   expect refused.first_items(8) == []
   expect offers_tried == Set.of(["2.4@3", "@", "x", "(", "L", "R", "close"].map(word => Text(word)))
+}
+
+test "so can whatever an error in the stock says it expected" {
+  twenty = List.filled_by(20, at => in_metres(1000 + at)).join(" ")
+  (start, offers) =
+    each(("stock", "("), ("stock (", ""), ("stock (3", ")"), ("stock ({twenty}", ")"))
+
+  expect read("{start} ?") fails Mistake { .. }
+  _ = read("{start} ?") catch mistake { expect offered_by(mistake.message).join(" ") == offers }
 }
 
 test "a number that's left out isn't taken from the next bay" {

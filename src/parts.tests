@@ -8,9 +8,13 @@ fn turning(length: Span, lifts: Lifts) -> Bay {
   Bay { length, lifts, corner: Return { turn: :left, spot }, spot }
 }
 
-fn open_run(take bays: List<Bay>) -> Run { Run { width: 1.2, lift_height: 2, bays, close: none } }
+fn open_run(take bays: List<Bay>) -> Run {
+  Run { width: 1.2, lift_height: 2, stock: none, bays, close: none }
+}
 
-fn closed_run(take bays: List<Bay>) -> Run { Run { width: 1.2, lift_height: 2, bays, close: spot } }
+fn closed_run(take bays: List<Bay>) -> Run {
+  Run { width: 1.2, lift_height: 2, stock: none, bays, close: spot }
+}
 
 fn parts(standards: [(Int, Int)], ledgers: [(Metres, Int)], transoms: Int) -> Parts {
   Parts { standards: Map.of_pairs(standards), ledgers: Map.of_pairs(ledgers), transoms }

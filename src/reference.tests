@@ -7,7 +7,12 @@ pub data Where { start: Int, end: Int }
 pub type Step = bay(millimetres: Int, lifts: Int) | left | right | close
 
 // The steps have every repeat written out, and each has the place where it was written.
-pub data Reading { width: Int, lift_height: Int, steps: List<(Step, Where)> }
+pub data Reading {
+  width: Int,
+  lift_height: Int,
+  stock: (List<Int>, Where)?,
+  steps: List<(Step, Where)>,
+}
 
 data Word { text: Text, place: Where }
 
@@ -55,8 +60,8 @@ fn Reader.next(edit self) -> Word {
   word
 }
 
-// The word that a setting or `@` needs after it, unless that's written as the start of another
-// step.
+// The word that a setting, a stock's list or `@` needs next, unless that's written as the start of
+// another step.
 fn Reader.value(edit self) -> Word {
   gap_start = @words[@at - 1].place.end
   word = @next()
@@ -82,13 +87,33 @@ fn Word.millimetres(self) -> Int {
   number
 }
 
+fn Reader.stock_lengths(edit self) -> List<Int> {
+  bracket = @next()
+  if bracket.text != "(" { fail bracket.place }
+
+  var lengths: List<Int> = [@value().millimetres()]
+  while @peek().text != ")" {
+    word = @value()
+    lengths.push(word.millimetres())
+    if lengths.size > 20 or Set.of(lengths).size < lengths.size { fail word.place }
+  }
+
+  @at += 1
+  lengths
+}
+
 // Fails with the place of the job's mistake.
 pub fn read(job: Str) -> Reading {
   var reader = Reader { words: words_of(job) }, settings = Map<Text, Int>()
-  while reader.peek().text is "width" | "lift-height" {
+  var stock: (List<Int>, Where)? = none
+  while reader.peek().text is "width" | "lift-height" | "stock" {
     name = reader.next()
-    if settings.has(name.text) { fail name.place }
-    settings[name.text] = reader.value().millimetres()
+    if settings.has(name.text) or (name.text == "stock" and stock is not none) { fail name.place }
+    if name.text == "stock" {
+      stock = (reader.stock_lengths(), name.place)
+    } else {
+      settings[name.text] = reader.value().millimetres()
+    }
   }
 
   reader.read_steps()
@@ -104,7 +129,7 @@ pub fn read(job: Str) -> Reading {
   }
 
   width = settings.get("width") else 1200
-  Reading { width, lift_height: settings.get("lift-height") else 2000, steps }
+  Reading { width, lift_height: settings.get("lift-height") else 2000, stock, steps }
 }
 
 fn Reader.read_steps(edit self) fails Where {

@@ -9,7 +9,10 @@ pub const longest_tube: Metres = 6.4
 pub const max_lifts = 1000
 pub const max_bays_and_returns = 100_000
 
-// A bay's length, the scaffold's width or a lift's height, between the centres of two tubes.
+pub const max_stock_lengths = 20
+
+// A bay's length, the scaffold's width or a lift's height, between the centres of two tubes. The
+// length of a tube in stock has the same limits.
 pub type Span = Metres where tube_thickness <= it <= longest_tube
 pub type Lifts = Int where 1 <= it <= max_lifts
 
@@ -31,9 +34,13 @@ pub data Bay {
   spot: Spot,
 }
 
+// The lengths of tube that the yard has, in any order. The spot is the word `stock`.
+pub data Stock { lengths: List<Span>, spot: Spot } where lengths.size > 0
+
 pub data Run {
   width: Span,
   lift_height: Span,
+  stock: Stock?,
   bays: List<Bay>,
   close: Spot?,  // Where the job says that the run joins its own start.
 } where bays.size > 0 and (close is not none or bays[bays.size - 1].corner is none)
