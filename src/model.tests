@@ -193,3 +193,17 @@ fn heading(job: Job) -> Text {
   sizes = "{in_metres(job.width)} m wide, in {in_metres(job.lift_height)} m lifts"
   "{shape} run of {bays} and {returns}, {sizes}"
 }
+
+// Tries every set of one tube, then of two, and so on. The tubes come longest first.
+pub fn stack(lengths: [Int], height: Int) -> List<Int> {
+  var sets = lengths.map(length => List.filled(1, length))
+  while sets.all(set => set.sum() < height) {
+    sets = sets.flat_map(set => {
+      lengths.filter(length => length <= set[set.size - 1]).map(length => set + [length])
+    })
+  }
+
+  reaching = sets.filter(set => set.sum() >= height)
+  least = reaching.map(set => set.sum()).min()
+  reaching.filter(set => set.sum() == least).sorted().reversed()[0]
+}

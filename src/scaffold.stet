@@ -37,6 +37,8 @@ pub data Bay {
 // The lengths of tube that the yard has, in any order. The spot is the word `stock`.
 pub data Stock { lengths: List<Span>, spot: Spot } where lengths.size > 0
 
+pub fn Stock.longest(self) -> Span { @lengths.max() else panic("a stock isn't empty") }
+
 pub data Run {
   width: Span,
   lift_height: Span,

@@ -1,0 +1,57 @@
+import ./model { Millimetres }
+import ./scaffold { Spot }
+
+// In millimetres, longest first.
+fn stacked(lengths: [Int], height: Int) -> List<Int> {
+  listed(stacker_for(lengths).stack(Metres.units(height)))
+}
+
+fn stacker_for(lengths: [Int]) -> Stacker {
+  spans = lengths.map(length => Span(Metres.units(length)))
+  Stacker(Stock { lengths: spans, spot: Spot { start: 0, end: 0 } })
+}
+
+fn listed(tubes: Tubes) -> List<Int> {
+  expect tubes.all((_, quantity) => quantity > 0)
+  tubes.map((length, quantity) => List.filled(quantity, length.units)).join([]).sorted().reversed()
+}
+
+test "a standard takes the fewest tubes, even if more would waste less" {
+  expect stacked([6400, 3000, 1000], 4000) == [6400]
+  expect stacked([6400, 3000, 1000], 6400) == [6400]
+  expect stacked([6400, 3000, 1000], 6401) == [6400, 1000]
+}
+
+test "then the least length, even if that leaves out the longest tube" {
+  expect stacked([5000, 4000, 1500], 8000) == [4000, 4000]
+  expect stacked([5000, 4000, 1500], 12_500) == [5000, 4000, 4000]
+}
+
+test "then the longer longest tube, the longer second, and so on" {
+  expect stacked([1000, 2000, 3000, 4000], 9000) == [4000, 4000, 1000]
+  expect stacked([2000, 2500, 3000, 4000], 5000) == [3000, 2000]
+  expect stacked([3400, 3500, 3600, 3700, 4000], 11_100) == [4000, 3700, 3400]
+}
+
+test "the tallest standard can be made of the shortest tubes" {
+  expect stacked([50], 6_400_000) == List.filled(128_000, 50)
+}
+
+test "every stock of a few close lengths is stacked as the model does" {
+  sizes = [250, 600, 700, 750, 800, 900, 950, 1000]
+  for chosen in 1..256 {
+    lengths = List.filled_by(8, at => sizes[at] * ((chosen >> at) & 1)).filter(size => size > 0)
+    stacker = stacker_for(lengths)
+    for height in 50..=4000 by 50 {
+      found = listed(stacker.stack(Metres.units(height)))
+      expect (lengths, height, found) == (lengths, height, model.stack(lengths, height))
+    }
+  }
+}
+
+test "so is any stock, to the millimetre" (first: Millimetres, more: List<Millimetres>, rise: u16) {
+  lengths = Set.of([Int(first)] + more.first_items(each(3, 19)).map(length => Int(length))).keys()
+  most_tubes = if lengths.size > 4 { 3 } else { 12 }
+  height = 1 + Int(rise) % (most_tubes * (lengths.max() else panic("there's a first")))
+  expect stacked(lengths, height) == model.stack(lengths, height)
+}
