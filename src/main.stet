@@ -6,6 +6,7 @@ import ./layout
 import ./notation
 import ./parts
 import ./report
+import ./yard
 
 // Turns a scaffold job into a parts list. Reads standard input if no job is named.
 //
@@ -54,6 +55,7 @@ fn parts_list_for(job: Str) -> Text {
 
   run = notation.read(job)
   layout.check(run)
+  if run.stock is some(stock) { yard.check(run, stock) }
   report.parts_list(run, parts.count(run))
 }
 

@@ -49,6 +49,28 @@ test "a mistake gets an error and no list" with scenarios {
   })
 }
 
+test "a job that the stock can't build gets an error and nothing to load from" with scenarios {
+  with_tool(() => {
+    for (job, place) in [
+      ("stock (3 1.5) 2.8@2 L 2x2.801@2 3@2", "1:25"),
+      ("width 1.4 stock (1.5 1) 2@1", "1:11"),
+      ("stock (3 1.5 3.0) 2.4@2", "1:14"),
+    ] {
+      result = run_command("", input: job)
+      expect result.exit_code == 1 and result.stdout == ""
+      expect result.stderr.starts_with("<stdin>:{place}: error: ")
+    }
+  })
+}
+
+test "a stock that's too short is reported after every other kind of mistake" {
+  stock = each("stock (1)", "stock (1.5)")
+  expect outcome("{stock} 2@1 2@0")[0].starts_with("{stock} 2@1 2@[0]: ")
+  expect outcome("{stock} 2@1 L")[0].starts_with("{stock} 2@1 [L]: ")
+  expect outcome("{stock} 2@1 close")[0].starts_with("{stock} 2@1 [close]: ")
+  expect outcome("{stock} 6@1 L 2@1 L 2@1 L 6@1")[0].ends_with("[6@1]: bay 4 runs into bay 1")
+}
+
 test "bytes that aren't UTF-8 are only allowed in a comment" with scenarios {
   with_tool(() => {
     write_file("latin", concat(["# caf", [0xe9], "\n2@1 ", [0xd7]]))

@@ -1,0 +1,24 @@
+import ./notation
+import ./pointing { pointed }
+
+fn outcome(job: Str) -> Text {
+  run = notation.read(job)
+  check(run, run.stock else panic("no stock")) catch mistake { return pointed(job, mistake) }
+  "ok"
+}
+
+test "transoms that no tube can make are blamed on the stock, before any ledger" {
+  expect outcome("width 1.3 stock (1.5 1) 1@1") == "ok"
+  expect outcome("width 1.301 stock (1.5 1) 2@1")
+    == "width 1.301 [stock] (1.5 1) 2@1: the transoms need a tube of at least 1.501 m, but the longest in stock is 1.5 m"
+}
+
+test "ledgers that no tube can make are blamed on the first such bay along the run" {
+  expect outcome("stock (1.5 3) 2.8@2 L 2x2.8@2") == "ok"
+  expect outcome("stock (1.5 3) 2.8@2 L 2x2.801@2 3@2")
+    == "stock (1.5 3) 2.8@2 L 2x[2.801@2] 3@2: this bay's ledgers need a tube of at least 3.001 m, but the longest in stock is 3 m"
+}
+
+test "the longest bay that the notation allows is too long for any stock" {
+  expect outcome("stock (6.4) 6.2@1 6.4@1").starts_with("stock (6.4) 6.2@1 [6.4@1]: ")
+}
