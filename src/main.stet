@@ -43,7 +43,7 @@ fn parts_list_for(job: Str) -> Text {
   claim if notation.read(job) returns whole {
     succeeds == ground.can_be_built(whole)
       and if succeeds {
-        any report.parts_list(listed, counted) returned text {
+        any report.parts_list(listed, counted, _) returned text {
           listed == whole and counted.are_exact_for(whole) and result == text
         }
       }
@@ -55,8 +55,10 @@ fn parts_list_for(job: Str) -> Text {
 
   run = notation.read(job)
   layout.check(run)
-  if run.stock is some(stock) { yard.check(run, stock) }
-  report.parts_list(run, parts.count(run))
+  counted = parts.count(run)
+  stock = run.stock else return report.parts_list(run, counted, none)
+  yard.check(run, stock)
+  report.parts_list(run, counted, yard.makeup(run, stock, counted))
 }
 
 fn main() -> u8 {

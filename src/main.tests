@@ -101,9 +101,10 @@ test "a list that can't be written exits with 3" with scenarios {
 }
 
 const sample_job = "width 1 # é\r\nlift-height 2\n2x(3x2.4@2 L 1@1 L) close"
+const stocked_job = "stock (3 1.5 2.6)\n2x2.4@2 L 1@3"
 
 test "a damaged job gets the right list, or an error at the right spot" (changes: List<(u8, u8?)>) {
-  var bytes = copy sample_job.bytes
+  var bytes = copy each(sample_job, stocked_job).bytes
   for (position, new_byte) in changes.first_items(3) {
     index = Int(position) % bytes.size
     if new_byte is some(byte) { bytes[index] = byte } else { _ = bytes.remove(index) }
@@ -113,7 +114,7 @@ test "a damaged job gets the right list, or an error at the right spot" (changes
 }
 
 test "so does a job with any one byte changed, added or left out" {
-  bytes = sample_job.bytes
+  bytes = each(sample_job, stocked_job).bytes
   for at in 0..bytes.size {
     expect_as_referenced(concat([bytes[..at], bytes[at + 1..]]).utf8_lossy())
     for byte in 0..=128 {
@@ -130,6 +131,7 @@ fn expect_as_referenced(text: Str) {
   match model.verdict(job_of(reading)) {
     :listed(lines) => expect outcome(text) == lines
     :refused(position, _) => expect_error_at(text, reading.steps[position].1)
+    :stock_refused(_) => expect_error_at(text, (reading.stock else panic("there's a stock")).1)
   }
 }
 
@@ -137,6 +139,7 @@ fn job_of(reading: Reading) -> Job {
   var job = Job {
     width: reading.width,
     lift_height: reading.lift_height,
+    stock: reading.stock.map(stock => stock.0) else [],
     legs: [],
     is_closed: false,
   }
@@ -196,7 +199,9 @@ fn written(legs: [Leg]) -> Text {
 }
 
 fn settings(job: Job) -> Text {
-  "width {in_metres(job.width)} lift-height {in_metres(job.lift_height)}"
+  sizes = "width {in_metres(job.width)} lift-height {in_metres(job.lift_height)}"
+  if job.stock.is_empty() { return sizes }
+  "{sizes} stock ({job.stock.map(length => in_metres(length)).join(" ")})"
 }
 
 // The printed list's lines, with one space between words, or else the job's mistake.
@@ -218,6 +223,10 @@ fn expect_as_modelled(job: Job) -> Bool {
       var words = run.words().map(word => "{word}")
       words[position] = "[{words[position]}]"
       expect found == ["{settings(job)} {words.join(" ")}: {message}"]
+      false
+    }
+    :stock_refused(message) => {
+      expect found == ["{settings(job).replace("stock", "[stock]")} {run}: {message}"]
       false
     }
   }
@@ -261,6 +270,36 @@ test "any run matches the model" (
   })
 }
 
+test "any run from any stock matches the model" (
+  legs: List<AnyLeg>,
+  last: AnyLeg,
+  width: AnySize,
+  lift_height: AnySize,
+  lengths: List<AnySize>,
+) {
+  sizing = each(Sizing.all)
+
+  // Whole sizes then have tubes that only just fit, and with 6.4 m in stock most runs get a list.
+  near_fits = lengths.first_items(4).map(length => min(length.under(sizing) + 200, 6400))
+  stock = Set.of(near_fits + [each(2200, 6400)]).keys()
+
+  is_closed = each(false, true)
+  run = if is_closed {
+    half = half_way_round(legs.first_items(3), last, :left, 0)
+    half + half
+  } else {
+    legs + [AnyLeg { ..last, then: :straight }]
+  }
+
+  _ = expect_as_modelled(Job {
+    width: width.under(sizing),
+    lift_height: lift_height.under(sizing),
+    stock,
+    legs: run.map(leg => leg.under(sizing)),
+    is_closed,
+  })
+}
+
 // A path that ends facing backward comes home if it's repeated, though it may cross itself.
 fn half_way_round(legs: [AnyLeg], filler: AnyLeg, way: Way, start: u8) -> List<AnyLeg> {
   var path = copy legs
@@ -289,7 +328,8 @@ test "a run that comes back to its start matches the model" (
   text = "{settings(job)} 2x({written(half)})"
   match model.verdict(job) {
     :listed(lines) => expect outcome("{text} close") == lines
-    :refused(_, message) => expect outcome("{text} close")[0].ends_with(message)
+    :refused(_, message) | :stock_refused(message) =>
+      expect outcome("{text} close")[0].ends_with(message)
   }
 
   expect parts_list_for(text) fails Mistake { .. }

@@ -5,11 +5,18 @@ pub type Small = Int where 1 <= it <= 4
 pub type Millimetres = Int where 50 <= it <= 6400
 pub type Way = straight | left | right
 pub data Leg { length: Millimetres, lifts: Int, then: Way }
-pub data Job { width: Millimetres, lift_height: Millimetres, legs: List<Leg>, is_closed: Bool }
+
+pub data Job {
+  width: Millimetres,
+  lift_height: Millimetres,
+  stock: List<Int> = [],  // Empty if the job gives none.
+  legs: List<Leg>,
+  is_closed: Bool,
+}
 
 // A list has its lines, with one space between words. A refusal points to a bay, a return or
-// `close`, by its position once they're all written out.
-pub type Verdict = listed(List<Text>) | refused(position: Int, message: Text)
+// `close`, by its position once they're all written out, or else to the word `stock`.
+pub type Verdict = listed(List<Text>) | refused(position: Int, message: Text) | stock_refused(Text)
 
 // Writes 2400 as 2.4.
 pub fn in_metres(millimetres: Int) -> Text {
@@ -107,13 +114,31 @@ pub fn verdict(job: Job) -> Verdict {
     return :refused(site.built.size, "the run doesn't close: {why_open(job, site)}")
   }
 
-  (hit, hitting) = site.first_collision else return :listed(list(job, site))
+  (hit, hitting) = site.first_collision else return shortage(job) else :listed(list(job, site))
   var message = "{names(job)[hitting]} runs into {names(job)[hit]}"
   if not job.is_closed and ending_that_closes(job) is some(ending) {
     message += "; if the run joins its start, end it with `{ending}`"
   }
 
   :refused(hitting, message)
+}
+
+// The shortest tube that couplers can grip.
+fn tube_for(job: Job, size: Int) -> Int? { job.stock.sorted().first_where(it => it - size >= 200) }
+
+fn shortage(job: Job) -> Verdict? {
+  longest = try job.stock.max()
+  if tube_for(job, job.width) is none {
+    return :stock_refused("the transoms {need(job.width, longest)}")
+  }
+
+  index = try job.legs.find_where(leg => tube_for(job, leg.length) is none)
+  position = index + job.legs[..index].count(leg => leg.then != :straight)
+  :refused(position, "this bay's ledgers {need(job.legs[index].length, longest)}")
+}
+
+fn need(size: Int, longest: Int) -> Text {
+  "need a tube of at least {in_metres(size + 200)} m, but the longest in stock is {in_metres(longest)} m"
 }
 
 fn names(job: Job) -> List<Text> {
@@ -159,17 +184,35 @@ fn list(job: Job, site: Site) -> List<Text> {
   ledgers = site.tubes.filter(piece => not site.transoms.has(piece)).map(piece => length_of(piece))
   transoms = site.transoms.map(piece => length_of(piece))
 
-  var lines: List<Text> = [heading(job), "", "Qty Part Size"]
+  each_from = if job.stock.is_empty() { "" } else { " Each from" }
+  var lines: List<Text> = [heading(job), "", "Qty Part Size{each_from}"]
   for (lifts, quantity) in tally(standards) {
     height = in_metres(lifts * job.lift_height)
-    lines.push("{quantity} standard {height} m ({counted(lifts, "lift")})")
+    tubes = last_cell(standard_tubes(job, lifts))
+    lines.push("{quantity} standard {height} m ({counted(lifts, "lift")}){tubes}")
   }
 
-  for (size, quantity) in tally(ledgers) { lines.push("{quantity} ledger {in_metres(size)} m") }
-  for (size, quantity) in tally(transoms) { lines.push("{quantity} transom {in_metres(size)} m") }
+  for (part, sizes) in [("ledger", ledgers), ("transom", transoms)] {
+    for (size, quantity) in tally(sizes) {
+      tubes = last_cell([size].filter_map(it => tube_for(job, it)))
+      lines.push("{quantity} {part} {in_metres(size)} m{tubes}")
+    }
+  }
+
   lines.push("")
   lines.push("Total: {standards.size} standards, {ledgers.size} ledgers, {transoms.size} transoms")
   lines
+}
+
+fn standard_tubes(job: Job, lifts: Int) -> List<Int> {
+  if job.stock.is_empty() { [] } else { stack(job.stock, lifts * job.lift_height) }
+}
+
+// With the space before it, or nothing for no tubes.
+fn last_cell(tubes: [Int]) -> Text {
+  tally(tubes)
+    .map(((length, times)) => " {if times > 1 { "{times}x" } else { "" }}{in_metres(length)}")
+    .join(" +")
 }
 
 fn length_of(piece: Tube) -> Int {

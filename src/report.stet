@@ -2,26 +2,46 @@
 import printf
 import unicode
 import ./parts { Parts }
-import ./scaffold { Mistake, Run, Spot, metres_text }
+import ./scaffold { Mistake, Run, Spot, metres_text, number_text }
+import ./stacks { Tubes }
+import ./yard { Makeup }
 
 // The heading and the totals say how the job was understood, so that a slip is easier to see.
-pub fn parts_list(run: Run, counted: Parts) -> Text {
+pub fn parts_list(run: Run, counted: Parts, makeup: Makeup?) -> Text {
   var rows: List<List<Text>> = [["Qty", "Part", "Size"]]
+  if makeup is not none { rows[0].push("Each from") }
   for (lifts, quantity) in largest_first(counted.standards) {
     size = "{metres_text(run.lift_height * lifts)} ({lifts.with_noun("lift", "lifts")})"
-    rows.push(["{quantity}", "standard", size])
+    rows.push(row(quantity, "standard", size, makeup.map(made => stack_text(made.stack(lifts)))))
   }
 
   for (length, quantity) in largest_first(counted.ledgers) {
-    rows.push(["{quantity}", "ledger", metres_text(length)])
+    tube = makeup.map(made => number_text(made.ledger(length)))
+    rows.push(row(quantity, "ledger", metres_text(length), tube))
   }
 
-  rows.push(["{counted.transoms}", "transom", metres_text(run.width)])
+  transom_tube = makeup.map(made => number_text(made.transom))
+  rows.push(row(counted.transoms, "transom", metres_text(run.width), transom_tube))
   "{heading(run)}\n\n{unicode.format_table(rows, [:right])}\n{totals(counted)}\n"
+}
+
+fn row(quantity: Int, part: Str, size: Str, each_from: Text?) -> List<Text> {
+  var cells: List<Text> = ["{quantity}", part, size]
+  if each_from is some(tubes) { cells.push(tubes) }
+  cells
 }
 
 fn largest_first<K: Key + Ordered + Copy>(quantities: Map<K, Int>) -> List<(K, Int)> {
   quantities.map((size, quantity) => (size, quantity)).sorted().reversed()
+}
+
+// Gives "2x4 + 1".
+fn stack_text(tubes: Tubes) -> Text {
+  largest_first(tubes)
+    .map(((length, quantity)) => {
+      if quantity == 1 { number_text(length) } else { "{quantity}x{number_text(length)}" }
+    })
+    .join(" + ")
 }
 
 fn heading(run: Run) -> Text {

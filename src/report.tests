@@ -2,7 +2,7 @@ import ./notation
 
 test "parts are grouped by size, largest first" {
   run = notation.read("width 1 lift-height 1.5 1@2 L 2.4@10")
-  expect parts_list(run, parts.count(run)) == """
+  expect parts_list(run, parts.count(run), none) == """
     Open run of 2 bays and 1 return, 1 m wide, in 1.5 m lifts
 
     Qty  Part      Size

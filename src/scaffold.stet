@@ -51,6 +51,8 @@ pub fn Run.is_closed(self) -> Bool { @close is not none }
 
 pub fn Run.return_count(self) -> Int { @bays.count(bay => bay.corner is not none) }
 
-pub fn metres_text(metres: Metres) -> Text { "{metres.text().without_trailing_zeros()} m" }
+pub fn number_text(metres: Metres) -> Text { metres.text().without_trailing_zeros() }
+
+pub fn metres_text(metres: Metres) -> Text { "{number_text(metres)} m" }
 
 expect metres_text(2.4) == "2.4 m" and metres_text(10) == "10 m" and metres_text(0.732) == "0.732 m"

@@ -22,3 +22,11 @@ test "ledgers that no tube can make are blamed on the first such bay along the r
 test "the longest bay that the notation allows is too long for any stock" {
   expect outcome("stock (6.4) 6.2@1 6.4@1").starts_with("stock (6.4) 6.2@1 [6.4@1]: ")
 }
+
+test "a ledger or a transom is the shortest tube with 0.2 m to spare" {
+  run = notation.read("width 0.8 stock (4 1 3 2) 1.8@1 L 1.801@1 0.05@1")
+  chosen = makeup(run, run.stock else panic("no stock"), parts.count(run))
+  expect chosen.transom == 1
+  expect chosen.ledgers.map((size, tube) => "{size.units} {tube.units}").sorted()
+    == ["1800 2000", "1801 3000", "50 1000", "800 1000"]
+}
