@@ -3,6 +3,7 @@ import cli
 import io
 import ./ground
 import ./layout
+import ./load
 import ./notation
 import ./parts
 import ./report
@@ -18,6 +19,10 @@ import ./yard
 //   close            last of all: the run joins its own start
 //   width 1.2        at the start: the scaffold's width (1.2 if not given)
 //   lift-height 2    at the start: each lift's height (2 if not given)
+//   stock (6.4 3 1)  at the start: the yard's tube lengths, up to 20 of them
+//
+// With a stock, the list also gives the tubes and fittings to load, and their weight.
+// That assumes 4.4 kg for each metre of tube, and 1 kg for each fitting.
 data Options {
   file: cli.FileOrDash?,
   job: Text?,  // read the job from this argument
@@ -58,7 +63,7 @@ fn parts_list_for(job: Str) -> Text {
   counted = parts.count(run)
   stock = run.stock else return report.parts_list(run, counted, none)
   yard.check(run, stock)
-  report.parts_list(run, counted, yard.makeup(run, stock, counted))
+  report.parts_list(run, counted, load.add_up(counted, yard.makeup(run, stock, counted)))
 }
 
 fn main() -> u8 {

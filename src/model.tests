@@ -201,7 +201,32 @@ fn list(job: Job, site: Site) -> List<Text> {
 
   lines.push("")
   lines.push("Total: {standards.size} standards, {ledgers.size} ledgers, {transoms.size} transoms")
-  lines
+  if job.stock.is_empty() { lines } else { lines + load(job, standards, ledgers + transoms) }
+}
+
+// Puts each piece on the truck in turn.
+fn load(job: Job, standards: [Int], horizontals: [Int]) -> List<Text> {
+  var tubes = List<Int>(), fittings = List<Text>()
+  for lifts in standards {
+    for index, length in standard_tubes(job, lifts) {
+      tubes.push(length)
+      fittings.push(if index == 0 { "base plate" } else { "sleeve" })
+    }
+  }
+
+  for size in horizontals {
+    tubes.push(tube_for(job, size) else panic("there's no shortage"))
+    fittings.extend(["coupler", "coupler"])
+  }
+
+  var lines: List<Text> = ["", "Qty Load"]
+  for (length, quantity) in tally(tubes) { lines.push("{quantity} tube {in_metres(length)} m") }
+  for name in ["base plate", "sleeve", "coupler"] {
+    if fittings.has(name) { lines.push("{fittings.count(it => it == name)} {name}") }
+  }
+
+  tenths_of_grams = 44 * tubes.sum() + 10_000 * fittings.size
+  lines + ["", "Weight: {(tenths_of_grams + 9999) / 10_000} kg"]
 }
 
 fn standard_tubes(job: Job, lifts: Int) -> List<Int> {

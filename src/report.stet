@@ -1,28 +1,42 @@
 // Writes what the scaffolder reads: a parts list, or a mistake with its place in the job.
 import printf
 import unicode
+import ./load { Load }
 import ./parts { Parts }
 import ./scaffold { Mistake, Run, Spot, metres_text, number_text }
 import ./stacks { Tubes }
-import ./yard { Makeup }
 
 // The heading and the totals say how the job was understood, so that a slip is easier to see.
-pub fn parts_list(run: Run, counted: Parts, makeup: Makeup?) -> Text {
+pub fn parts_list(run: Run, counted: Parts, load: Load?) -> Text {
   var rows: List<List<Text>> = [["Qty", "Part", "Size"]]
-  if makeup is not none { rows[0].push("Each from") }
+  if load is not none { rows[0].push("Each from") }
   for (lifts, quantity) in largest_first(counted.standards) {
     size = "{metres_text(run.lift_height * lifts)} ({lifts.with_noun("lift", "lifts")})"
-    rows.push(row(quantity, "standard", size, makeup.map(made => stack_text(made.stack(lifts)))))
+    tubes = load.map(it => stack_text(it.makeup.stack(lifts)))
+    rows.push(row(quantity, "standard", size, tubes))
   }
 
   for (length, quantity) in largest_first(counted.ledgers) {
-    tube = makeup.map(made => number_text(made.ledger(length)))
+    tube = load.map(it => number_text(it.makeup.ledger(length)))
     rows.push(row(quantity, "ledger", metres_text(length), tube))
   }
 
-  transom_tube = makeup.map(made => number_text(made.transom))
+  transom_tube = load.map(it => number_text(it.makeup.transom))
   rows.push(row(counted.transoms, "transom", metres_text(run.width), transom_tube))
-  "{heading(run)}\n\n{unicode.format_table(rows, [:right])}\n{totals(counted)}\n"
+  list = "{heading(run)}\n\n{unicode.format_table(rows, [:right])}\n{totals(counted)}\n"
+  if load is some(loaded) { "{list}\n{load_list(loaded)}" } else { list }
+}
+
+fn load_list(load: Load) -> Text {
+  var rows: List<List<Text>> = [["Qty", "Load"]]
+  for (length, quantity) in largest_first(load.tubes) {
+    rows.push(["{quantity}", "tube {metres_text(length)}"])
+  }
+
+  rows.push(["{load.base_plates}", "base plate"])
+  if load.sleeves > 0 { rows.push(["{load.sleeves}", "sleeve"]) }
+  rows.push(["{load.couplers}", "coupler"])
+  "{unicode.format_table(rows, [:right])}\nWeight: {load.kilograms()} kg\n"
 }
 
 fn row(quantity: Int, part: Str, size: Str, each_from: Text?) -> List<Text> {

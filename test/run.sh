@@ -32,10 +32,17 @@ expect_text err 'no such file or folder'
 expect_exit 0 "$PROGRAM" --help
 expect_text out usage
 expect_text out '2.4@3'
+expect_text out 'stock ('
+expect_text out '4.4 kg'
 
 # The largest job, with every size at its limit.
 expect_exit 0 "$PROGRAM" -e 'width 6.4 lift-height 6.4 4x(24999x6.4@1000 L) close'
 expect_text out 'Total: 200000 standards, 200000000 ledgers, 100000000 transoms'
+
+# The heaviest load, whose weight is 4.4 x 6.4 x 500,000,000 kg of tube and 800,000,000 fittings.
+expect_exit 0 "$PROGRAM" -e 'stock (6.4) width 6.2 lift-height 6.4 4x(24999x6.2@1000 L) close'
+expect_text out '500000000  tube 6.4 m'
+expect_text out 'Weight: 14880000000 kg'
 
 # The longest run with no repeats, from a file and from a pipe. A job that's cut short could still
 # be a valid one, so only the totals show that all of it was read.

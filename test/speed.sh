@@ -56,4 +56,23 @@ for shape in stairs rows outward inward; do
   done
 done
 
+# A run of 100,000 bays in 1,000 heights, from 20 lengths that go down from `longest` by `step`
+# millimetres. Close lengths give the most swaps to a standard, and short ones the most tubes.
+for lengths in '6400 1' '6400 317' '6399 2' '250 1' '250 10'; do
+  set -- $lengths
+  awk -v longest="$1" -v step="$2" 'BEGIN {
+    printf "width 0.05 lift-height 6.397 stock ("
+    for (n = 0; n < 20; n++) printf " %s", (longest - n * step) / 1000
+    print ")"
+    for (n = 0; n < 100000; n++) print (50 + n % (longest - 249)) / 1000 "@" 1 + int(n / 100)
+  }' > job
+  if ! (ulimit -t $max_cpu_seconds; exec "$PROGRAM" job) > out; then
+    echo "a stock from $1 mm down by $2 mm: too slow, or refused"
+    failures=$((failures + 1))
+  elif [ "$(grep -c ' standard ' out)" != 1000 ] || ! grep -q '^Weight: ' out; then
+    echo "a stock from $1 mm down by $2 mm: $(tail -1 out)"
+    failures=$((failures + 1))
+  fi
+done
+
 test $failures = 0
