@@ -7,6 +7,7 @@ import ./load
 import ./notation
 import ./parts
 import ./report
+import ./scaffold { Run }
 import ./yard
 
 // Turns a scaffold job into a parts list. Reads standard input if no job is named.
@@ -46,10 +47,13 @@ fn parts_list_for(job: Str) -> Text {
 
   // A job that has been read gets a list exactly if it can be built, and the list is for all of it.
   claim if notation.read(job) returns whole {
-    succeeds == ground.can_be_built(whole)
+    succeeds == (ground.can_be_built(whole) and is_supplied(whole))
       and if succeeds {
-        any report.parts_list(listed, counted, _) returned text {
-          listed == whole and counted.are_exact_for(whole) and result == text
+        any report.parts_list(listed, counted, loaded) returned text {
+          listed == whole
+            and counted.are_exact_for(whole)
+            and is_right_load(loaded, whole, counted)
+            and result == text
         }
       }
   }
@@ -57,6 +61,10 @@ fn parts_list_for(job: Str) -> Text {
   // A mistake is passed on as it was found.
   claim after notation.read(_) failed mistake { fails mistake }
   claim after layout.check(_) failed mistake { fails mistake }
+  claim after yard.check(_, _) failed mistake { fails mistake }
+
+  // The stock is only looked at once nothing else is wrong.
+  claim before yard.check(checked, _) { layout.check(checked) returned _ }
 
   run = notation.read(job)
   layout.check(run)
@@ -64,6 +72,16 @@ fn parts_list_for(job: Str) -> Text {
   stock = run.stock else return report.parts_list(run, counted, none)
   yard.check(run, stock)
   report.parts_list(run, counted, load.add_up(counted, yard.makeup(run, stock, counted)))
+}
+
+spec fn is_supplied(run: Run) -> Bool {
+  if run.stock is some(stock) { yard.can_supply(stock, run) }
+}
+
+// A run has a load exactly if it has a stock.
+spec fn is_right_load(loaded: load.Load?, run: Run, counted: parts.Parts) -> Bool {
+  stock = run.stock else return loaded is none
+  loaded is some(all) and all.makeup.is_right_for(run, stock, counted) and all.is_exact_for(counted)
 }
 
 fn main() -> u8 {

@@ -9,6 +9,16 @@ const grip: Metres = 0.2
 // Fails with a Mistake if some ledger or transom is too long for every tube. Any stock will do for
 // the standards, and a corner bay's ledgers are as long as the transoms.
 pub fn check(run: Run, stock: Stock) {
+  claim succeeds == can_supply(stock, run)
+  claim if fails Mistake { spot, .. } {
+    if has_tube_for(stock, run.width) {
+      run.bays.first_where(bay => not has_tube_for(stock, bay.length)) is some(first)
+        and spot == first.spot
+    } else {
+      spot == stock.spot
+    }
+  }
+
   longest = stock.longest()
   if run.width + grip > longest {
     fail too_short(stock.spot, "the transoms", run.width, longest)
@@ -43,6 +53,8 @@ pub fn Makeup.ledger(self, length: Metres) -> Span {
 
 // The run has to have passed `check`.
 pub fn makeup(run: Run, stock: Stock, counted: Parts) -> Makeup {
+  claim result.is_right_for(run, stock, counted)
+
   stacker = Stacker(stock)
   var standards = Map<Int, Tubes>(), ledgers = Map<Metres, Span>()
   for lifts, _ in counted.standards { standards[lifts] = stacker.stack(run.lift_height * lifts) }
@@ -51,5 +63,41 @@ pub fn makeup(run: Run, stock: Stock, counted: Parts) -> Makeup {
 }
 
 fn tube_for(size: Metres, stock: Stock) -> Span {
+  claim is_shortest_for(result, size, stock)
+
   stock.lengths.filter(tube => tube >= size + grip).min() else panic("the stock has been checked")
+}
+
+// The rest of this file defines the terms that the claims use.
+
+spec fn has_room_to_grip(tube: Span, size: Metres) -> Bool { tube.units - size.units >= 200 }
+
+spec fn has_tube_for(stock: Stock, size: Metres) -> Bool {
+  any tube in stock.lengths { has_room_to_grip(tube, size) }
+}
+
+pub spec fn can_supply(stock: Stock, run: Run) -> Bool {
+  has_tube_for(stock, run.width) and every bay in run.bays { has_tube_for(stock, bay.length) }
+}
+
+spec fn is_shortest_for(tube: Span, size: Metres, stock: Stock) -> Bool {
+  stock.lengths.has(tube) and has_room_to_grip(tube, size) and every other in stock.lengths {
+    if has_room_to_grip(other, size) { tube <= other }
+  }
+}
+
+spec fn is_best_for(tubes: Tubes, height: Int, stock: Stock) -> Bool {
+  stacks.make_a_standard(tubes, height, stock)
+    and every other: [Span] { stacks.are_no_worse(tubes, other, height, stock) }
+}
+
+pub spec fn Makeup.is_right_for(self, run: Run, stock: Stock, counted: Parts) -> Bool {
+  (every lifts, _ in counted.standards {
+    @standards.get(lifts) is some(tubes)
+      and is_best_for(tubes, lifts * run.lift_height.units, stock)
+  })
+    and (every length, _ in counted.ledgers {
+      @ledgers.get(length) is some(tube) and is_shortest_for(tube, length, stock)
+    })
+    and is_shortest_for(@transom, run.width, stock)
 }
