@@ -1,6 +1,6 @@
 # scaffold
 
-Turns a scaffolder's shorthand into a list of standards, ledgers and transoms, with every shared piece counted once. It doesn't list boards, braces, guardrails, ties or fittings, and it doesn't check loads.
+Turns a scaffolder's shorthand into a list of standards, ledgers and transoms, with every shared piece counted once. Given the yard's stock, it also lists the tubes and fittings to load, and their weight. It doesn't list boards, braces, guardrails or ties, and it doesn't check what the scaffold can bear.
 
 Build it with `stet release -o out/scaffold`, and put out/ on your PATH. It reads a job from a file (`scaffold job.txt`), from standard input, or from `-e`:
 
@@ -30,6 +30,7 @@ A job is one run, written in the order that you'd walk along it. Lengths are in 
 | `close` | last of all: the run joins its own start, after a return or partway along a wall |
 | `width 0.73` | at the start: the scaffold's width, which is otherwise 1.2 |
 | `lift-height 1.5` | at the start: the height of each lift, which is otherwise 2 |
+| `stock (6.4 3.9 3 1.5)` | at the start: the tube lengths that the yard has, 1 to 20 different ones in any order |
 | `# note` | a comment, to the end of the line |
 
 This job goes all the way round a house with a gable at each end:
@@ -58,6 +59,39 @@ This job goes all the way round a house with a gable at each end:
 
 The corner bay shares a transom with each neighbour, and all three share the inner standard. Its two outer sides are ledgers.
 
+## Loading the truck
+
+With a `stock`, the list says what each part is made from, and adds up the load:
+
+    $ scaffold -e 'stock (6.4 3.9 3 1.5) 2.4@5 2.4@2'
+    Open run of 2 bays and 0 returns, 1.2 m wide, in 2 m lifts
+
+    Qty  Part      Size            Each from
+      4  standard  10 m (5 lifts)  6.4 + 3.9
+      2  standard  4 m (2 lifts)   6.4
+     14  ledger    2.4 m           3
+     12  transom   1.2 m           1.5
+
+    Total: 6 standards, 14 ledgers, 12 transoms
+
+    Qty  Load
+      6  tube 6.4 m
+      4  tube 3.9 m
+     14  tube 3 m
+     12  tube 1.5 m
+      6  base plate
+      4  sleeve
+     52  coupler
+
+    Weight: 564 kg
+
+The yard is taken to have plenty of each length, and tubes are never cut.
+
+- **A standard** is tubes stacked end to end, to at least its full height. It takes the fewest tubes, and then the least total length. If sets still tie, it takes the one with the longer longest tube, then the longer second, and so on. So from 4, 3, 2 and 1, a 9 m standard is `2x4 + 1`.
+- **A ledger or a transom** is never joined. It's the shortest tube that's at least 0.2 m longer than its size, so that couplers can grip it.
+- **Fittings** are a base plate for each standard, a sleeve at each joint, and two couplers for each ledger and transom.
+- **The weight** assumes 4.4 kg for each metre of tube and 1 kg for each fitting. The exact total is rounded up to a whole kilogram.
+
 ## Mistakes
 
 A job with a mistake gets an error and no list:
@@ -71,19 +105,22 @@ Besides anything that isn't in the notation, it refuses:
 
 - a run that crosses itself, or comes within 0.05 m (a tube's thickness) of itself, measured square to the walls
 - `close` where the run isn't exactly back at its start, and a run that meets its start without `close`
-- a bay length, width or lift height under 0.05 m or over 6.4 m (the longest tube)
+- a bay length, width, lift height or stock length under 0.05 m or over 6.4 m (the longest tube)
 - zero lifts or repeats, more than 1,000 lifts, or more than 100,000 bays and returns
+- a stock with no lengths, with more than 20, or with one given twice
+- a stock with no tube long enough for the transoms, which points to `stock`, or else for some ledger, which points to the first such bay
 
 It exits with 0 for a list, 1 for a mistake in the job, 2 for a wrong option or a file that can't be read, and 3 if the list couldn't be written.
 
 ## What's proved and what's tested
 
-The proofs begin once a job has been read into a run, and end where its counts are handed over to be printed. Those on the layout and the standards are stated against src/ground.stet, which says where each bay's four standards stand. Those on ledgers and transoms go bay by bay along the run, by the definitions at the end of src/parts.stet. Neither shares logic with the code, so read both as part of the proofs. Here "bay" includes corner bays.
+The proofs begin once a job has been read into a run, and end where its counts and its load are handed over to be printed. Those on the layout and the standards are stated against src/ground.stet, which says where each bay's four standards stand. Those on ledgers and transoms go bay by bay along the run, by the definitions at the end of src/parts.stet. Those on the stock use the definitions at the ends of src/stacks.stet, src/yard.stet and src/load.stet. None of these shares logic with the code, so read them as part of the proofs. Here "bay" includes corner bays.
 
 Proved, for every run:
 
-- It's refused if it says `close` and doesn't end at its start, or if two bays that aren't neighbours have less than 0.05 m between them, measured square to the walls. Otherwise it gets a list, and its neighbouring bays touch without overlapping.
-- If it's refused, the error's spot is `close` when it doesn't close, and otherwise the first bay or return that runs into an earlier one.
+- It's refused if it says `close` and doesn't end at its start, or if two bays that aren't neighbours have less than 0.05 m between them, measured square to the walls. Otherwise its neighbouring bays touch without overlapping, and it gets a list unless its stock is too short.
+- If its layout is refused, the error's spot is `close` when it doesn't close, and otherwise the first bay or return that runs into an earlier one.
+- If its layout passes and it has a stock, it's refused exactly when no tube is 0.2 m longer than its width, or than one of its bays. The error's spot is `stock` in the first case, and otherwise the first such bay.
 
 Proved, for every run that gets a list:
 
@@ -91,16 +128,25 @@ Proved, for every run that gets a list:
 - The transoms are the two at each lift that each bay would need alone, less one at each lift that a bay and the next both reach, including at corners and where the run closes. That those two transoms are in the same place is only tested.
 - Each bay is counted two ledgers of its own length at each lift.
 
+Proved, for every run that has a stock and gets a list:
+
+- Every standard's tubes are lengths in stock, and reach its full height. No fewer tubes would, and no set of as many with less total length. Which of the sets that still tie is taken is only tested.
+- Every ledger and transom is one tube, the shortest in stock that has 0.2 m to spare.
+- The load has exactly the tubes, base plates, sleeves and couplers of the counted parts, so a shared piece is loaded once.
+
+Proved by itself: a load's weight is its exact weight, rounded up to a whole kilogram.
+
 Proved of the command: apart from `--help`, it writes to standard output at most once, and that's the list for the run that it read and passed. For every job that it reads, it either tries to write that list, or prints the error for the mistake that was found in that job and exits with 1. Once it has accepted its command line, it exits with 0 exactly when the list has been written.
 
 Two steps of reading are proved by themselves: a repeat gives exactly its copies or fails at the limit of 100,000, and joining returns to their bays loses and reorders nothing. Which steps they're given is only tested.
 
 Only tested:
 
-- **Reading the notation,** with its nested repeats, its limits and the spots of its mistakes. A second reader (src/reference.tests) has to give the same run or the same spot, on generated and damaged jobs.
-- **Turning the counts into the printed list, and the reason given for a refused layout.** A model that erects a scaffold piece by piece (src/model.tests) has to give the same words, to the millimetre.
+- **Reading the notation,** with its nested repeats, its stock, its limits and the spots of its mistakes. A second reader (src/reference.tests) has to give the same run or the same spot, on generated and damaged jobs.
+- **Turning the counts, the load and the weight into the printed list, and the reason given for a refused layout or stock.** A model that erects and loads a scaffold piece by piece (src/model.tests) has to give the same words, to the millimetre.
+- **Ties between sets of tubes for a standard.** That model tries every set, and has to choose the same one.
 - **An error's line, column and underline,** on damaged jobs. A number that's left out has to be reported at the gap, and whatever an error says it expected has to be allowed there. The rest of the wording, and how a long line is cut, are tested only on examples.
 - **Reading all of a file or a pipe,** with a job of 100,000 lines.
-- **Speed,** with the largest jobs packed into stairs, rows and spirals (test/speed.sh).
+- **Speed,** with the largest jobs packed into stairs, rows and spirals, and in 1,000 heights from 20 lengths of tube (test/speed.sh).
 
 Arithmetic and indexes that aren't proved safe are checked at run time, and the proofs don't rule out a crash.
