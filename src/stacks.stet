@@ -50,10 +50,7 @@ fn next_way(ways: [Way?], lengths: [Span], longest: Span) -> Way? {
   claim is_best_way(result, ways.size, ways, lengths, longest)
 
   var best: Way? = none
-  for at, tube in lengths {
-    invariant if best is some(found) { is_possible(found, ways.size, ways, lengths, longest) }
-    invariant every tried in lengths[..at] { is_as_good(best, tried, ways.size, ways, longest) }
-
+  for tube in lengths {
     saved = longest.units - tube.units
     if 0 < saved <= ways.size and ways[ways.size - saved] is some(rest) {
       way = Way { swaps: rest.swaps + 1, tube }

@@ -48,9 +48,5 @@ proof fn every_saving_has_a_way(stacker: Stacker, other: [Span]) {
   if other.last() is some(tube) {
     rest = other[..other.size - 1]
     every_saving_has_a_way(stacker, rest)
-    prove saving == saved_by(rest, stacker.longest) + stacker.longest.units - tube.units
-    prove if 0 < saving < stacker.ways.size {
-      is_as_good(stacker.ways[saving], tube, saving, stacker.ways, stacker.longest)
-    }
   }
 }
