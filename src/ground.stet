@@ -193,13 +193,20 @@ pub proof fn neighbours_only_touch(run: Run, a: Section, b: Section) {
 }
 
 pub spec fn bay_lifts(run: Run, bay: Int) -> Int {
-  if run.bays.get(bay) is some(found) { found.lifts } else { 0 }
+  if run.bays.get(bay) is some(found) { found.lifts.top } else { 0 }
 }
 
 // A corner bay is as tall as the taller bay beside it.
 pub spec fn lifts(run: Run, section: Section) -> Int {
   own = bay_lifts(run, section.bay)
   if section.is_corner { max(own, bay_lifts(run, bay_after(run, section.bay))) } else { own }
+}
+
+// An open bay lacks its lowest lifts, but a corner bay never does.
+pub spec fn has_lift(run: Run, section: Section, lift: Int) -> Bool {
+  bay = run.bays.get(section.bay) else return false
+  lowest = if section.is_corner { 1 } else { bay.lifts.lowest }
+  has_section(run, section) and lowest <= lift <= lifts(run, section)
 }
 
 // The standard at this place is one of the section's four.

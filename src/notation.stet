@@ -4,7 +4,7 @@
 //     setting = ("width" | "lift-height") metres | "stock" "(" metres+ ")"
 //     step    = bay | "L" | "R" | count "x" bay | count "x" "(" step+ ")"
 //     bay     = metres "@" lifts
-import ./scaffold { Bay, Lifts, Metres, Mistake, Return, Run, Span, Spot, Stock, Turn }
+import ./scaffold { Bay, Lift, Lifts, Metres, Mistake, Return, Run, Span, Spot, Stock, Turn }
 import ./tokens { Token, Tokens }
 
 const default_width: Span = 1.2
@@ -191,8 +191,9 @@ fn read_bay(first: Token, edit input: Tokens, is_repeated: Bool) -> Bay {
 
   length = read_span(first, "a bay's length")
   last = value_after(sign, edit input, "a whole number of lifts")
-  lifts = Lifts.of(read_count(last, "lifts"))
+  top = Lift.of(read_count(last, "lifts"))
     else fail last.mistake("a bay can't have more than {scaffold.max_lifts.with_commas()} lifts")
+  lifts = Lifts { lowest: 1, top }
   Bay { length, lifts, corner: none, spot: Spot { start: first.spot.start, end: last.spot.end } }
 }
 

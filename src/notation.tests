@@ -7,7 +7,7 @@ fn outcome(job: Str) -> Text {
   run = read(job) catch mistake { return pointed(job, mistake) }
   var words = List<Text>()
   for bay in run.bays {
-    words.push("{bay.length.text().without_trailing_zeros()}@{bay.lifts}")
+    words.push("{bay.length.text().without_trailing_zeros()}@{bay.lifts.top}")
     if bay.corner is some(corner) {
       words.push(if corner.turn == :left { "L" } else { "R" })
     }
@@ -153,7 +153,7 @@ fn real_answer(job: Str) -> Answer {
   run = read(job) catch mistake { return :mistake(place_of(mistake.spot)) }
   var steps = List<(reference.Step, Where)>()
   for bay in run.bays {
-    steps.push((:bay(bay.length.units, bay.lifts), place_of(bay.spot)))
+    steps.push((:bay(bay.length.units, bay.lifts.top), place_of(bay.spot)))
     if bay.corner is some(corner) {
       steps.push((if corner.turn == :left { :left } else { :right }, place_of(corner.spot)))
     }

@@ -3,7 +3,7 @@
 part proofs/parts
 
 import ./ground
-import ./scaffold { Bay, Metres, Run }
+import ./scaffold { Bay, Lifts, Metres, Run }
 
 pub data Parts {
   standards: Map<Int, Int> = Map(),   // By their height in lifts.
@@ -21,17 +21,38 @@ pub fn count(run: Run) -> Parts {
   }
 }
 
+// The lifts of the bay that follows this one, unless the run ends here.
+fn next_lifts(run: Run, index: Size) -> Lifts? {
+  require index < run.bays.size
+
+  if index + 1 < run.bays.size { return run.bays[index + 1].lifts }
+  if run.is_closed() { run.bays[0].lifts } else { none }
+}
+
 // The height of what stands at a bay's far end: a plain joint, a corner bay or the end of the run.
-fn lifts_after(run: Run, index: Size) -> Int {
+fn height_after(run: Run, index: Size) -> Int {
   require index < run.bays.size
 
   own = run.bays[index].lifts
-  if index + 1 < run.bays.size { return max(own, run.bays[index + 1].lifts) }
-  if run.is_closed() { max(own, run.bays[0].lifts) } else { own }
+  next = next_lifts(run, index) else return own.top
+  max(own.top, next.top)
 }
 
-// A frame is two standards, with a transom between them at each lift. The two frames of a corner
-// bay share its inner standard, and it has an outer one besides, which again makes two for each.
+// A plain joint has a transom at each lift that either of its bays has. A corner bay has two at
+// every lift, which leaves none for the bays beside it to add.
+fn transoms_after(run: Run, index: Size) -> Int {
+  require index < run.bays.size
+
+  if run.bays[index].corner is not none { return 2 * height_after(run, index) }
+
+  own = run.bays[index].lifts
+  next = next_lifts(run, index) else return own.count()
+  in_both = max(0, min(own.top, next.top) - max(own.lowest, next.lowest) + 1)
+  own.count() + next.count() - in_both
+}
+
+// A frame is two standards, with transoms between them. The two frames of a corner bay share its
+// inner standard, and it has an outer one besides, which again makes two for each.
 fn frames_after(bay: Bay) -> Int {
   if bay.corner is none { 1 } else { 2 }
 }
@@ -55,7 +76,7 @@ fn count_standards(run: Run) -> Map<Int, Int> {
   }
 
   var standards = Map<Int, Int>()
-  if not run.is_closed() { standards[run.bays[0].lifts] = 2 }
+  if not run.is_closed() { standards[run.bays[0].lifts.top] = 2 }
   for index, bay in run.bays {
     invariant standards.values().sum()
       == (if run.close is none { 2 } else { 0 })
@@ -64,14 +85,14 @@ fn count_standards(run: Run) -> Map<Int, Int> {
       (standards.get(height) else 0) == standards_of_height(run, index, height)
     }
 
-    standards.get_or_insert(lifts_after(run, index), 0) += 2 * frames_after(bay)
+    standards.get_or_insert(height_after(run, index), 0) += 2 * frames_after(bay)
   }
 
   standards
 }
 
 fn count_ledgers(run: Run) -> Map<Metres, Int> {
-  // Every bay and corner bay has two ledgers of its own length at each lift.
+  // Every bay and corner bay has two ledgers of its own length at each lift that it has.
   claim every length: Metres {
     (result.get(length) else 0) == ledgers_of_length(run, run.bays.size, length)
   }
@@ -82,9 +103,9 @@ fn count_ledgers(run: Run) -> Map<Metres, Int> {
       (ledgers.get(length) else 0) == ledgers_of_length(run, index, length)
     }
 
-    ledgers.get_or_insert(bay.length, 0) += 2 * bay.lifts
+    ledgers.get_or_insert(bay.length, 0) += 2 * bay.lifts.count()
     if bay.corner is not none {
-      ledgers.get_or_insert(run.width, 0) += 2 * lifts_after(run, index)
+      ledgers.get_or_insert(run.width, 0) += 2 * height_after(run, index)
     }
   }
 
@@ -92,19 +113,20 @@ fn count_ledgers(run: Run) -> Map<Metres, Int> {
 }
 
 fn count_transoms(run: Run) -> Int {
-  // Every bay and corner bay has two transoms at each lift, and one that two share counts once.
+  // Every bay and corner bay has two transoms at each lift that it has, and one that two share
+  // counts once.
   claim result
     == range_list(0, run.bays.size).sum(at => transoms_apart(run, at) - transoms_shared(run, at))
 
-  var transoms: Int = if run.is_closed() { 0 } else { run.bays[0].lifts }
-  for index, bay in run.bays {
+  var transoms: Int = if run.is_closed() { 0 } else { run.bays[0].lifts.count() }
+  for index in 0..run.bays.size {
     // The transoms at the near end of the next bay are already counted.
     invariant transoms
       == range_list(0, index).sum(at => transoms_apart(run, at) - transoms_shared(run, at))
-        + lifts_of(run, index)
-        - lifts_of(run, run.bays.size)
+        + lifts_in(run, bay_at(run, index))
+        - lifts_in(run, bay_at(run, run.bays.size))
 
-    transoms += frames_after(bay) * lifts_after(run, index)
+    transoms += transoms_after(run, index)
   }
 
   transoms
@@ -129,26 +151,37 @@ spec fn standards_needed(run: Run, height: Int) -> Int {
 }
 
 // One past the last bay is the first again if the run is closed, and otherwise bare ground.
-spec fn lifts_of(run: Run, index: Int) -> Int {
-  if run.bays.get(index) is some(bay) { return bay.lifts }
-  if run.close is none { 0 } else { run.bays[0].lifts }
+spec fn bay_at(run: Run, index: Int) -> ground.Section {
+  is_first_again = run.close is not none and index == run.bays.size
+  ground.Section { bay: if is_first_again { 0 } else { index }, is_corner: false }
 }
 
+// Where the run doesn't turn, this has no lifts.
+spec fn corner_after(index: Int) -> ground.Section {
+  ground.Section { bay: index, is_corner: true }
+}
+
+spec fn height_of(run: Run, index: Int) -> Int { ground.lifts(run, bay_at(run, index)) }
+
 spec fn taller_of_pair(run: Run, index: Int) -> Int {
-  max(lifts_of(run, index), lifts_of(run, index + 1))
+  max(height_of(run, index), height_of(run, index + 1))
 }
 
 spec fn turns_after(run: Run, index: Int) -> Bool {
   run.bays.get(index) is some(bay) and bay.corner is not none
 }
 
-spec fn corner_lifts(run: Run, index: Int) -> Int {
-  if turns_after(run, index) { taller_of_pair(run, index) } else { 0 }
+// These two go through the lifts one by one.
+spec fn lifts_in(run: Run, section: ground.Section) -> Int { lifts_in_both(run, section, section) }
+
+spec fn lifts_in_both(run: Run, a: ground.Section, b: ground.Section) -> Int {
+  range_list(1, ground.lifts(run, a) + 1)
+    .count(lift => ground.has_lift(run, a, lift) and ground.has_lift(run, b, lift))
 }
 
 // Counts those at the run's start, and at the far ends of its first `done` bays.
 spec fn standards_of_height(run: Run, done: Int, height: Int) -> Int {
-  at_start = if run.close is none and lifts_of(run, 0) == height { 2 } else { 0 }
+  at_start = if run.close is none and height_of(run, 0) == height { 2 } else { 0 }
   at_start + range_list(0, done).sum(at => {
     if taller_of_pair(run, at) != height { 0 } else if turns_after(run, at) { 4 } else { 2 }
   })
@@ -156,20 +189,25 @@ spec fn standards_of_height(run: Run, done: Int, height: Int) -> Int {
 
 spec fn ledgers_of_length(run: Run, done: Int, length: Metres) -> Int {
   range_list(0, done).sum(at => {
-    own = if run.bays.get(at) is some(bay) and bay.length == length { 2 * bay.lifts } else { 0 }
-    own + if run.width == length { 2 * corner_lifts(run, at) } else { 0 }
+    has_length = run.bays.get(at) is some(bay) and bay.length == length
+    own = if has_length { 2 * lifts_in(run, bay_at(run, at)) } else { 0 }
+    own + if run.width == length { 2 * lifts_in(run, corner_after(at)) } else { 0 }
   })
 }
 
 // What a bay, and any corner bay after it, would need if each stood alone.
 spec fn transoms_apart(run: Run, index: Int) -> Int {
-  2 * lifts_of(run, index) + 2 * corner_lifts(run, index)
+  2 * lifts_in(run, bay_at(run, index)) + 2 * lifts_in(run, corner_after(index))
 }
 
-// Two neighbours share a transom at each lift that both reach.
+// Two neighbours share a transom at each lift that both have.
 spec fn transoms_shared(run: Run, index: Int) -> Int {
-  own = lifts_of(run, index)
-  next = lifts_of(run, index + 1)
-  corner = corner_lifts(run, index)
-  if turns_after(run, index) { min(own, corner) + min(corner, next) } else { min(own, next) }
+  own = bay_at(run, index)
+  next = bay_at(run, index + 1)
+  corner = corner_after(index)
+  if turns_after(run, index) {
+    lifts_in_both(run, own, corner) + lifts_in_both(run, corner, next)
+  } else {
+    lifts_in_both(run, own, next)
+  }
 }

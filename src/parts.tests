@@ -1,11 +1,13 @@
-import ./scaffold { Lifts, Return, Span, Spot }
+import ./scaffold { Lift, Return, Span, Spot }
 
 const spot = Spot { start: 0, end: 0 }
 
-fn bay(length: Span, lifts: Lifts) -> Bay { Bay { length, lifts, corner: none, spot } }
+fn bay(length: Span, top: Lift, lowest: Lift = 1) -> Bay {
+  Bay { length, lifts: Lifts { lowest, top }, corner: none, spot }
+}
 
-fn turning(length: Span, lifts: Lifts) -> Bay {
-  Bay { length, lifts, corner: Return { turn: :left, spot }, spot }
+fn turning(length: Span, top: Lift, lowest: Lift = 1) -> Bay {
+  Bay { ..bay(length, top, lowest), corner: Return { turn: :left, spot } }
 }
 
 fn open_run(take bays: List<Bay>) -> Run {
@@ -38,4 +40,28 @@ test "a corner bay is as tall as its taller neighbour" {
 test "the last bay of a closed run shares with the first" {
   expect count(closed_run([turning(2, 5), turning(2, 1), turning(2, 1), turning(2, 1)]))
     == parts([(5, 8), (1, 8)], [(2, 16), (1.2, 24)], 24)
+}
+
+test "an open bay has its whole standards, and ledgers and transoms only at its own lifts" {
+  expect count(open_run([bay(2.4, 5, lowest: 3)])) == parts([(5, 4)], [(2.4, 6)], 6)
+  expect count(open_run([bay(2.4, 4, lowest: 4)])) == parts([(4, 4)], [(2.4, 2)], 2)
+}
+
+test "a joint has a transom at each lift that either bay has, and none at the lifts between" {
+  // The other bay has lifts 4 to 6.
+  (lowest, top, at_joint) = each((1, 2, 5), (1, 3, 6), (2, 4, 5), (5, 5, 3), (1, 8, 8), (9, 9, 4))
+  pair = [bay(2, 6, lowest: 4), bay(2, top, lowest)]
+  transoms = 3 + at_joint + (top - lowest + 1)
+  expect count(open_run(pair[..])).transoms == transoms
+  expect count(open_run(pair.reversed())).transoms == transoms
+}
+
+test "a corner bay has every lift, even between two open bays" {
+  expect count(open_run([turning(2.4, 5, lowest: 3), bay(2.4, 2, lowest: 2)]))
+    == parts([(5, 6), (2, 2)], [(2.4, 8), (1.2, 10)], 14)
+}
+
+test "a run that closes partway along a wall has transoms there for its first bay and its last" {
+  run = closed_run([turning(1, 4, lowest: 3)] + List.filled(3, turning(2, 1)) + [bay(1, 1)])
+  expect count(run).transoms == 2 * 4 + 3 * 2 + 3
 }

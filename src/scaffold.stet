@@ -14,7 +14,14 @@ pub const max_stock_lengths = 20
 // A bay's length, the scaffold's width or a lift's height, between the centres of two tubes. The
 // length of a tube in stock has the same limits.
 pub type Span = Metres where tube_thickness <= it <= longest_tube
-pub type Lifts = Int where 1 <= it <= max_lifts
+
+// Lifts are numbered upward from 1.
+pub type Lift = Int where 1 <= it <= max_lifts
+
+// The lifts that a bay has. It's open below the lowest, but its standards still go to the ground.
+pub data Lifts { lowest: Lift, top: Lift } where lowest <= top
+
+pub fn Lifts.count(self) -> Int { @top - @lowest + 1 }
 
 // A range of bytes in the job's text.
 pub data Spot { start: Size, end: Size }
