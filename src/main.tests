@@ -205,6 +205,112 @@ test "a stock that's too short is reported after every other kind of mistake" {
   expect outcome("{stock} 6@1 L 2@1 L 2@1 L 6@1")[0].ends_with("[6@1]: bay 4 runs into bay 1")
 }
 
+test "an open bay has no ledgers or transoms below its lowest lift" {
+  job = "2.4@3-5"
+  expect parts_list_for(job) == """
+    Open run of 1 bay and 0 returns, 1.2 m wide, in 2 m lifts
+
+    Qty  Part      Size
+      4  standard  10 m (5 lifts)
+      6  ledger    2.4 m
+      6  transom   1.2 m
+
+    Total: 4 standards, 6 ledgers, 6 transoms
+
+    """
+}
+
+test "open bays can be repeated" {
+  job = "3x2.4@2-4  # over the shop front\n"
+  expect parts_list_for(job) == """
+    Open run of 3 bays and 0 returns, 1.2 m wide, in 2 m lifts
+
+    Qty  Part      Size
+      8  standard  8 m (4 lifts)
+     18  ledger    2.4 m
+     12  transom   1.2 m
+
+    Total: 8 standards, 18 ledgers, 12 transoms
+
+    """
+}
+
+test "the load of open bays follows from their parts" {
+  job = "stock (6.4 3.9 3 1.5) 2.4@2-5 1.8@2-3"
+  expect parts_list_for(job) == """
+    Open run of 2 bays and 0 returns, 1.2 m wide, in 2 m lifts
+
+    Qty  Part      Size            Each from
+      4  standard  10 m (5 lifts)  6.4 + 3.9
+      2  standard  6 m (3 lifts)   6.4
+      8  ledger    2.4 m           3
+      4  ledger    1.8 m           3
+     10  transom   1.2 m           1.5
+
+    Total: 6 standards, 12 ledgers, 10 transoms
+
+    Qty  Load
+      6  tube 6.4 m
+      4  tube 3.9 m
+     12  tube 3 m
+     10  tube 1.5 m
+      6  base plate
+      4  sleeve
+     44  coupler
+
+    Weight: 516 kg
+
+    """
+}
+
+test "a range from lift 1 is an ordinary bay" {
+  job = "3x2.4@1-3 L 2x1.8@1-2"
+  expect parts_list_for(job) == """
+    Open run of 5 bays and 1 return, 1.2 m wide, in 2 m lifts
+
+    Qty  Part      Size
+     10  standard  6 m (3 lifts)
+      4  standard  4 m (2 lifts)
+     18  ledger    2.4 m
+      8  ledger    1.8 m
+      6  ledger    1.2 m
+     19  transom   1.2 m
+
+    Total: 14 standards, 32 ledgers, 19 transoms
+
+    """
+}
+
+test "a range can be a single lift" {
+  job = "lift-height 1.5\n2x(3 @ 4 - 4)\n"
+  expect parts_list_for(job) == """
+    Open run of 2 bays and 0 returns, 1.2 m wide, in 1.5 m lifts
+
+    Qty  Part      Size
+      6  standard  6 m (4 lifts)
+      4  ledger    3 m
+      3  transom   1.2 m
+
+    Total: 6 standards, 4 ledgers, 3 transoms
+
+    """
+}
+
+test "a wrong range gets an error and no list" with scenarios {
+  with_tool(() => {
+    for (job, place) in [("2.4@2 3@4-3", "1:9"), ("2.4@0-3", "1:5"), ("2.4@2- 2@3", "1:8")] {
+      result = run_command("-e '{job}'")
+      expect result.exit_code == 1 and result.stdout == ""
+      expect result.stderr.starts_with("<job>:{place}: error: ")
+    }
+  })
+}
+
+test "nothing can pass under an open bay" {
+  expect outcome("6@3-5 L 2@1 L 2@1 L 6@1") == ["6@3-5 L 2@1 L 2@1 L [6@1]: bay 4 runs into bay 1"]
+  expect outcome("6@1 L 2@1 L 2@1 L 6@3-5") == ["6@1 L 2@1 L 2@1 L [6@3-5]: bay 4 runs into bay 1"]
+}
+
 test "bytes that aren't UTF-8 are only allowed in a comment" with scenarios {
   with_tool(() => {
     write_file("latin", concat(["# caf", [0xe9], "\n2@1 ", [0xd7]]))
@@ -280,7 +386,7 @@ fn job_of(reading: Reading) -> Job {
 
   for (step, _) in reading.steps {
     match step {
-      :bay(length, lifts) => job.legs.push(Leg { length, lifts, then: :straight })
+      :bay(length, lowest, top) => job.legs.push(Leg { length, lowest, top, then: :straight })
       :left => job.legs[job.legs.size - 1].then = :left
       :right => job.legs[job.legs.size - 1].then = :right
       :close => job.is_closed = true
@@ -327,7 +433,7 @@ fn written(legs: [Leg]) -> Text {
         :right => " R"
       }
 
-      "{in_metres(leg.length)}@{leg.lifts}{turn}"
+      "{in_metres(leg.length)}@{leg.top}{turn}"
     })
     .join(" ")
 }
@@ -384,7 +490,7 @@ fn AnySize.under(self, sizing: Sizing) -> Millimetres {
 data AnyLeg { length: AnySize, lifts: Small, then: Way }
 
 fn AnyLeg.under(self, sizing: Sizing) -> Leg {
-  Leg { length: @length.under(sizing), lifts: @lifts, then: @then }
+  Leg { length: @length.under(sizing), top: @lifts, then: @then }
 }
 
 test "any run matches the model" (
@@ -497,7 +603,7 @@ test "every way to turn six bays matches the model" {
   for code in 0..729 {
     legs = List.filled_by(6, at => Leg {
       length: 1000,
-      lifts: 1 + at % 4,
+      top: 1 + at % 4,
       then: Way.all[code / 3.pow(at) % 3],
     })
 
@@ -513,7 +619,7 @@ test "every way to turn six bays matches the model" {
 
 test "every size is listed to the millimetre" {
   for size in 50..=6400 {
-    legs = [Leg { length: size, lifts: 3, then: :straight }]
+    legs = [Leg { length: size, top: 3, then: :straight }]
     expect expect_as_modelled(Job { width: 6450 - size, lift_height: size, legs, is_closed: false })
   }
 }

@@ -4,7 +4,7 @@
 pub type Small = Int where 1 <= it <= 4
 pub type Millimetres = Int where 50 <= it <= 6400
 pub type Way = straight | left | right
-pub data Leg { length: Millimetres, lifts: Int, then: Way }
+pub data Leg { length: Millimetres, lowest: Int = 1, top: Int, then: Way }
 
 pub data Job {
   width: Millimetres,
@@ -57,7 +57,7 @@ type Site {
 
 // Adds a rectangle to the open end, and leaves it by the given side. `joins` has the standards
 // that this side may share with what's already built.
-fn Site.erect(edit self, length: Int, lifts: Int, way: Way, joins: [Place]) {
+fn Site.erect(edit self, length: Int, lowest: Int, top: Int, way: Way, joins: [Place]) {
   a = @left
   b = @right
   ahead = ((a.1 - b.1) / @width * length, (b.0 - a.0) / @width * length)
@@ -72,8 +72,8 @@ fn Site.erect(edit self, length: Int, lifts: Int, way: Way, joins: [Place]) {
   @left = exit.0
   @right = exit.1
 
-  for place in [a, b, c, d] { @standards[place] = max(@standards.get(place) else 0, lifts) }
-  for lift in 1..=lifts {
+  for place in [a, b, c, d] { @standards[place] = max(@standards.get(place) else 0, top) }
+  for lift in lowest..=top {
     @tubes.extend([tube(a, b, lift), tube(c, d, lift), tube(a, c, lift), tube(b, d, lift)])
     @transoms.extend([tube(a, b, lift), tube(@left, @right, lift)])
   }
@@ -96,10 +96,10 @@ fn erected(job: Job) -> Site {
   for index, leg in job.legs {
     is_joining = job.is_closed and index == job.legs.size - 1
     joins: List<Place> = if is_joining { [start.0, start.1] } else { [] }
-    site.erect(leg.length, leg.lifts, :straight, joins)
+    site.erect(leg.length, leg.lowest, leg.top, :straight, joins)
     if leg.then != :straight {
       next = job.legs[(index + 1) % job.legs.size]
-      site.erect(job.width, max(leg.lifts, next.lifts), leg.then, joins)
+      site.erect(job.width, 1, max(leg.top, next.top), leg.then, joins)
     }
   }
 

@@ -3,7 +3,7 @@
 //     job     = setting* step+ "close"?
 //     setting = ("width" | "lift-height") metres | "stock" "(" metres+ ")"
 //     step    = bay | "L" | "R" | count "x" bay | count "x" "(" step+ ")"
-//     bay     = metres "@" lifts
+//     bay     = metres "@" (lift "-")? lift
 import ./scaffold { Bay, Lift, Lifts, Metres, Mistake, Return, Run, Span, Spot, Stock, Turn }
 import ./tokens { Token, Tokens }
 
@@ -190,11 +190,29 @@ fn read_bay(first: Token, edit input: Tokens, is_repeated: Bool) -> Bay {
   }
 
   length = read_span(first, "a bay's length")
-  last = value_after(sign, edit input, "a whole number of lifts")
-  top = Lift.of(read_count(last, "lifts"))
-    else fail last.mistake("a bay can't have more than {scaffold.max_lifts.with_commas()} lifts")
-  lifts = Lifts { lowest: 1, top }
+  (lifts, last) = read_lifts(sign, edit input)
   Bay { length, lifts, corner: none, spot: Spot { start: first.spot.start, end: last.spot.end } }
+}
+
+// Reads the `5` or the `3-5` after a bay's `@`, and gives its last token too.
+fn read_lifts(sign: Token, edit input: Tokens) -> (Lifts, Token) {
+  (lift, first) = lift_after(sign, edit input)
+  if not input.next.reads("-") { return (Lifts { lowest: 1, top: lift }, first) }
+
+  dash = input.advance()
+  (top, last) = lift_after(dash, edit input)
+  if lift > top {
+    fail first.mistake("a range of lifts goes upward, as in `{top}-{lift}`")
+  }
+
+  (Lifts { lowest: lift, top }, last)
+}
+
+fn lift_after(before: Token, edit input: Tokens) -> (Lift, Token) {
+  token = value_after(before, edit input, "a whole number of lifts")
+  lift = Lift.of(read_count(token, "lifts"))
+    else fail token.mistake("a bay can't have more than {scaffold.max_lifts.with_commas()} lifts")
+  (lift, token)
 }
 
 // A number belongs with what it touches, so in `2.4@ 2@3` the first bay has no lifts.

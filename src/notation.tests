@@ -7,7 +7,8 @@ fn outcome(job: Str) -> Text {
   run = read(job) catch mistake { return pointed(job, mistake) }
   var words = List<Text>()
   for bay in run.bays {
-    words.push("{bay.length.text().without_trailing_zeros()}@{bay.lifts.top}")
+    from = if bay.lifts.lowest == 1 { "" } else { "{bay.lifts.lowest}-" }
+    words.push("{bay.length.text().without_trailing_zeros()}@{from}{bay.lifts.top}")
     if bay.corner is some(corner) {
       words.push(if corner.turn == :left { "L" } else { "R" })
     }
@@ -94,6 +95,35 @@ test "mistakes in a bay" {
   expect outcome("-2@1").starts_with("[-]2@1: expected a bay")
 }
 
+test "a bay can give a range of lifts wherever it's written" {
+  expect outcome("2.4@3-5 2.4@1-5 2.4@4-4 2@1000-1000") == "2.4@3-5 2.4@5 2.4@4-4 2@1000-1000"
+  expect outcome("2x2@2-4L 2x(3 @ 4 - 4) 1@2 # door\n-\n3") == "2@2-4 2@2-4 L 3@4-4 3@4-4 1@2-3"
+}
+
+test "each number of a range has the errors of a lone one" {
+  (wrong, message) = each(
+    ("0", "the number of lifts must be at least 1"),
+    ("1.5", "expected a whole number of lifts, but found `1.5`"),
+    ("1001", "a bay can't have more than 1,000 lifts"),
+    ("9999999999999999999999", "that's far too many lifts"),
+  )
+
+  expect outcome("2@{wrong}-3") == "2@[{wrong}]-3: {message}"
+  expect outcome("2@3-{wrong}") == "2@3-[{wrong}]: {message}"
+  expect outcome("2@{wrong}-{wrong}") == "2@[{wrong}]-{wrong}: {message}"
+}
+
+test "other mistakes in a range" {
+  wanted = "expected a whole number of lifts, but found"
+  expect outcome("2.4@-5") == "2.4@[-]5: {wanted} `-`"
+  expect outcome("2.4@2-") == "2.4@2-[]: {wanted} the end of the job"
+  expect outcome("2.4@2--3") == "2.4@2-[-]3: {wanted} `-`"
+  expect outcome("2.4@2- 2@3") == "2.4@2- [2]@3: {wanted} the start of a bay"
+  expect outcome("2.4@2- 3x2@3") == "2.4@2- [3]x2@3: {wanted} the start of a repeat"
+  expect outcome("2.4@2-3-4").starts_with("2.4@2-3[-]4: expected a bay")
+  expect outcome("2.4@2 3@4-3") == "2.4@2 3@[4]-3: a range of lifts goes upward, as in `3-4`"
+}
+
 test "a length that no tube could span" {
   length = each("0", "0.049", "6.401", "24", "2400")
   expect outcome("{length}@1")
@@ -153,7 +183,7 @@ fn real_answer(job: Str) -> Answer {
   run = read(job) catch mistake { return :mistake(place_of(mistake.spot)) }
   var steps = List<(reference.Step, Where)>()
   for bay in run.bays {
-    steps.push((:bay(bay.length.units, bay.lifts.top), place_of(bay.spot)))
+    steps.push((:bay(bay.length.units, bay.lifts.lowest, bay.lifts.top), place_of(bay.spot)))
     if bay.corner is some(corner) {
       steps.push((if corner.turn == :left { :left } else { :right }, place_of(corner.spot)))
     }
@@ -168,7 +198,14 @@ fn reference_answer(job: Str) -> Answer {
   :run(reference.read(job) catch place { return :mistake(place) })
 }
 
-type Piece = bay(Millimetres, Small) | bays(Small, Millimetres) | left | right | open(Small) | shut
+type Piece =
+  | bay(Millimetres, Small)
+  | bays(Small, Millimetres)
+  | ranged_bay(times: Small?, lowest: Small, count: Small)
+  | left
+  | right
+  | open(Small)
+  | shut
 
 const max_depth = 4
 
@@ -179,6 +216,10 @@ fn words_for(pieces: [Piece]) -> List<Text> {
     match piece {
       :bay(length, lifts) => words.extend([in_metres(length), "@", "{lifts}"])
       :bays(times, length) => words.extend(["{times}", "x", in_metres(length), "@", "2"])
+      :ranged_bay(times, lowest, count) => {
+        if times is some(number) { words.extend(["{number}", "x"]) }
+        words.extend(["2.4", "@", "{lowest}", "-", "{lowest + count - 1}"])
+      }
       :left => if may_turn { words.push("L") }
       :right => if may_turn { words.push("R") }
       :open(times) => if depth < max_depth {
@@ -192,7 +233,7 @@ fn words_for(pieces: [Piece]) -> List<Text> {
     }
 
     if piece is :left | :right { may_turn = false }
-    if piece is :bay(_, _) | :bays(_, _) { may_turn = true }
+    if piece is :bay(_, _) | :bays(_, _) | :ranged_bay(_, _, _) { may_turn = true }
   }
 
   words + ["3", "@", "4"] + List.filled(depth, Text(")"))
@@ -230,6 +271,7 @@ test "a wrong word is pointed to as the reference does" (
 test "every job of five phrases or fewer is read as the reference does" {
   expect_all_as_referenced(["2@1", "L", "2x(", ")", "3x", "close", "width 1"])
   expect_all_as_referenced(["2@1", "stock", "stock (2", "(", ")", "2", "3", "width 1"])
+  expect_all_as_referenced(["2@2", "2@", "-", "1", "3", "0", "3x", "L"])
 }
 
 fn expect_all_as_referenced(phrases: [Str]) {
@@ -278,7 +320,7 @@ fn offered_by(message: Str) -> List<Text> {
 }
 
 test "whatever an error says it expected can be written at its spot" {
-  phrases = ["2@1", "2", "2.4", "L", "2x(", ")", "3x", "close", "width", "width 1"]
+  phrases = ["2@1", "2@1-", "2", "2.4", "L", "2x(", ")", "3x", "close", "width", "width 1"]
   var starts: List<Text> = [""], offers_tried = Set<Text>(), refused = List<Text>()
   for _ in 0..5 {
     for start in starts {
@@ -326,7 +368,7 @@ test "a number that's left out isn't taken from the next bay" {
 // Spaces the words as README.md does, with gaps between bays and none inside one.
 fn spaced(words: [Text], gap: Str) -> List<Text> {
   List.filled_by(words.size, at => {
-    is_attached = words[at] is "@" | "x" | "(" or words.get(at + 1) is some("@" | "x")
+    is_attached = words[at] is "@" | "-" | "x" | "(" or words.get(at + 1) is some("@" | "-" | "x")
     if is_attached { words[at] } else { words[at] + gap }
   })
 }

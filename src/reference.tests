@@ -4,7 +4,7 @@
 // A range of bytes in the job.
 pub data Where { start: Int, end: Int }
 
-pub type Step = bay(millimetres: Int, lifts: Int) | left | right | close
+pub type Step = bay(millimetres: Int, lowest: Int, top: Int) | left | right | close
 
 // The steps have every repeat written out, and each has the place where it was written.
 pub data Reading {
@@ -60,8 +60,8 @@ fn Reader.next(edit self) -> Word {
   word
 }
 
-// The word that a setting, a stock's list or `@` needs next, unless that's written as the start of
-// another step.
+// The word that a setting, a stock's list, `@` or `-` needs next, unless that's written as the
+// start of another step.
 fn Reader.value(edit self) -> Word {
   gap_start = @words[@at - 1].place.end
   word = @next()
@@ -76,6 +76,11 @@ fn Word.count(self) -> Int {
   number = @text.to_int() else fail @place
   if number < 1 { fail @place }
   number
+}
+
+fn Word.lift(self) -> Int {
+  if @count() > 1000 { fail @place }
+  @count()
 }
 
 fn Word.millimetres(self) -> Int {
@@ -124,7 +129,7 @@ pub fn read(job: Str) -> Reading {
 
   steps = reader.steps
   for index, (step, place) in steps {
-    follows_a_bay = index > 0 and steps[index - 1].0 is :bay(_, _)
+    follows_a_bay = index > 0 and steps[index - 1].0 is :bay(_, _, _)
     if step is :left | :right and (not follows_a_bay or index == steps.size - 1) { fail place }
   }
 
@@ -178,8 +183,16 @@ fn Reader.read_bay(edit self, length: Word) {
   }
 
   millimetres = length.millimetres()
-  last = @value()
-  lifts = last.count()
-  if lifts > 1000 { fail last.place }
-  @steps.push((:bay(millimetres, lifts), Where { start: length.place.start, end: last.place.end }))
+  first = @value()
+  var lowest = 1, top = first.lift(), end = first.place.end
+  if @peek().text == "-" {
+    @at += 1
+    second = @value()
+    lowest = top
+    top = second.lift()
+    end = second.place.end
+    if lowest > top { fail first.place }
+  }
+
+  @steps.push((:bay(millimetres, lowest, top), Where { start: length.place.start, end }))
 }
