@@ -342,9 +342,10 @@ test "a list that can't be written exits with 3" with scenarios {
 
 const sample_job = "width 1 # é\r\nlift-height 2\n2x(3x2.4@2 L 1@1 L) close"
 const stocked_job = "stock (3 1.5 2.6)\n2x2.4@2 L 1@3"
+const open_job = "stock (3 1.5) 2x2.4@2-4 1@6 - 7 L 2@3-3"
 
 test "a damaged job gets the right list, or an error at the right spot" (changes: List<(u8, u8?)>) {
-  var bytes = copy each(sample_job, stocked_job).bytes
+  var bytes = copy each(sample_job, stocked_job, open_job).bytes
   for (position, new_byte) in changes.first_items(3) {
     index = Int(position) % bytes.size
     if new_byte is some(byte) { bytes[index] = byte } else { _ = bytes.remove(index) }
@@ -354,7 +355,7 @@ test "a damaged job gets the right list, or an error at the right spot" (changes
 }
 
 test "so does a job with any one byte changed, added or left out" {
-  bytes = each(sample_job, stocked_job).bytes
+  bytes = each(sample_job, stocked_job, open_job).bytes
   for at in 0..bytes.size {
     expect_as_referenced(concat([bytes[..at], bytes[at + 1..]]).utf8_lossy())
     for byte in 0..=128 {
@@ -433,7 +434,8 @@ fn written(legs: [Leg]) -> Text {
         :right => " R"
       }
 
-      "{in_metres(leg.length)}@{leg.top}{turn}"
+      from = if leg.lowest == 1 { "" } else { "{leg.lowest}-" }
+      "{in_metres(leg.length)}@{from}{leg.top}{turn}"
     })
     .join(" ")
 }
@@ -487,10 +489,11 @@ fn AnySize.under(self, sizing: Sizing) -> Millimetres {
   }
 }
 
-data AnyLeg { length: AnySize, lifts: Small, then: Way }
+data AnyLeg { length: AnySize, lifts: Small, left_out: Small?, then: Way }
 
 fn AnyLeg.under(self, sizing: Sizing) -> Leg {
-  Leg { length: @length.under(sizing), top: @lifts, then: @then }
+  below = @left_out else 0
+  Leg { length: @length.under(sizing), lowest: below + 1, top: below + @lifts, then: @then }
 }
 
 test "any run matches the model" (
@@ -615,6 +618,36 @@ test "every way to turn six bays matches the model" {
 
   expect built == 4  // A rectangle of two bays by one, begun on either side, going either way.
   expect refused > 0
+}
+
+test "every two ranges of five lifts match the model, wherever their bays meet" {
+  (way, is_closed) = (each(Way.all), each(false, true))
+  var bays = List<Leg>()
+  for top in 1..=5 {
+    for lowest in 1..=top {
+      bays.push(Leg { length: 1000, lowest, top, then: :straight })
+    }
+  }
+
+  // A closed run goes round a square, and the two meet where it joins its start.
+  turn = if way == :straight { Way.left } else { way }
+  sides = if way == :straight {
+    List.filled(3, Leg { length: 2000, top: 1, then: turn })
+  } else {
+    List.filled(2, Leg { length: 1000, top: 1, then: turn })
+  }
+
+  for before in bays {
+    for after in bays {
+      legs = if is_closed {
+        [Leg { ..after, then: turn }] + sides + [Leg { ..before, then: way }]
+      } else {
+        [Leg { ..before, then: way }, after]
+      }
+
+      expect expect_as_modelled(Job { width: 1000, lift_height: 2000, legs, is_closed })
+    }
+  }
 }
 
 test "every size is listed to the millimetre" {

@@ -44,6 +44,10 @@ expect_exit 0 "$PROGRAM" -e 'stock (6.4) width 6.2 lift-height 6.4 4x(24999x6.2@
 expect_text out '500000000  tube 6.4 m'
 expect_text out 'Weight: 14880000000 kg'
 
+# The largest job of open bays. Each joint has 999 transoms, since neither of its bays has lift 501.
+expect_exit 0 "$PROGRAM" -e 'stock (6.4) 50000x(6.2@1-500 6.2@502-1000)'
+expect_text out 'Total: 200002 standards, 99900000 ledgers, 99900000 transoms'
+
 # The longest run with no repeats, from a file and from a pipe. A job that's cut short could still
 # be a valid one, so only the totals show that all of it was read.
 awk 'BEGIN { for (bay = 1; bay <= 100000; bay++) print "2.438@3  # bay " bay }' > long
