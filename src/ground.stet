@@ -203,10 +203,16 @@ pub spec fn lifts(run: Run, section: Section) -> Int {
 }
 
 // An open bay lacks its lowest lifts, but a corner bay never does.
+pub spec fn lowest_lift(run: Run, section: Section) -> Int {
+  if not section.is_corner and run.bays.get(section.bay) is some(bay) {
+    bay.lifts.lowest
+  } else {
+    1
+  }
+}
+
 pub spec fn has_lift(run: Run, section: Section, lift: Int) -> Bool {
-  bay = run.bays.get(section.bay) else return false
-  lowest = if section.is_corner { 1 } else { bay.lifts.lowest }
-  has_section(run, section) and lowest <= lift <= lifts(run, section)
+  has_section(run, section) and lowest_lift(run, section) <= lift <= lifts(run, section)
 }
 
 // The standard at this place is one of the section's four.

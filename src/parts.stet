@@ -175,6 +175,16 @@ spec fn turns_after(run: Run, index: Int) -> Bool {
 spec fn lifts_in(run: Run, section: ground.Section) -> Int { lifts_in_both(run, section, section) }
 
 spec fn lifts_in_both(run: Run, a: ground.Section, b: ground.Section) -> Int {
+  // Where neither is open, only their heights matter.
+  claim if ground.has_lift(run, a, 1) and ground.has_lift(run, b, 1) {
+    result == min(ground.lifts(run, a), ground.lifts(run, b))
+  }
+
+  // The proofs use this closed form of the count.
+  claim result == overlap(run, a, b, ground.lifts(run, a)) by {
+    lifts_overlap(run, a, b, ground.lifts(run, a))
+  }
+
   range_list(1, ground.lifts(run, a) + 1)
     .count(lift => ground.has_lift(run, a, lift) and ground.has_lift(run, b, lift))
 }

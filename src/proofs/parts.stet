@@ -32,3 +32,20 @@ proof fn joints_are_the_standards(run: Run, done: Int, height: Int) {
     ground.height_at_start(run, ground.near_end(run, 0).right, height)
   }
 }
+
+// Of the lifts up to `limit`, these are from the higher of the two lowest to the lower of the tops.
+proof fn lifts_overlap(run: Run, a: ground.Section, b: ground.Section, limit: Int) {
+  require limit >= 0
+  claim range_list(1, limit + 1)
+      .count(lift => ground.has_lift(run, a, lift) and ground.has_lift(run, b, lift))
+    == overlap(run, a, b, limit)
+  decreases limit
+
+  if limit > 0 { lifts_overlap(run, a, b, limit - 1) }
+}
+
+spec fn overlap(run: Run, a: ground.Section, b: ground.Section, limit: Int) -> Int {
+  if not ground.has_section(run, a) or not ground.has_section(run, b) { return 0 }
+  top = min(limit, min(ground.lifts(run, a), ground.lifts(run, b)))
+  max(0, top - max(ground.lowest_lift(run, a), ground.lowest_lift(run, b)) + 1)
+}
