@@ -24,8 +24,9 @@ A job is one run, written in the order that you'd walk along it. Lengths are in 
 | Write | For |
 |-|-|
 | `2.4@3` | a bay 2.4 m long and 3 lifts high |
+| `2.4@3-5` | a bay that's open at the bottom, with only lifts 3, 4 and 5. It can be written wherever a bay can. `2.4@1-5` is `2.4@5`, and `2.4@4-4` has only lift 4 |
 | `L` or `R` | a return to your left or right. It needs a bay on each side |
-| `4x2.4@3` | four such bays |
+| `4x2.4@3` | four bays of `2.4@3` |
 | `2x(2.4@3 1.8@2)` | everything in the brackets, twice. They can hold returns and other repeats |
 | `close` | last of all: the run joins its own start, after a return or partway along a wall |
 | `width 0.73` | at the start: the scaffold's width, which is otherwise 1.2 |
@@ -44,10 +45,11 @@ This job goes all the way round a house with a gable at each end:
 ## How it counts
 
 - A bay has a standard at each corner. At each lift it has two ledgers, and a transom at each end. The ground isn't a lift.
-- Neighbours share two standards and the transoms between them, which go as high as the taller of the two.
+- An open bay has no ledgers or transoms of its own below its lowest lift. Its standards still stand on the ground and reach its top lift, and it takes up the same ground as any other bay.
+- Neighbours share two standards, which go as high as the taller of the two. Between those is one transom at each lift that either bay has, so `2.4@2 2.4@4-5` has them there at lifts 1, 2, 4 and 5.
 - Standards are grouped by their full height, even if that takes several tubes, and ledgers by their length. Every transom is as long as the scaffold is wide.
 
-**A return adds a square corner bay,** as tall as the taller bay beside it. So write only the bays between the corners. This is `2.4@3 R 2.4@3` from above:
+**A return adds a square corner bay,** as tall as the taller bay beside it, and with every lift even if they're open. So write only the bays between the corners. This is `2.4@3 R 2.4@3` from above:
 
     o===========o=====o      o  standard
     |   bay 1   |  R  ‖    = ‖  ledger
@@ -103,10 +105,11 @@ A job with a mistake gets an error and no list:
 
 Besides anything that isn't in the notation, it refuses:
 
-- a run that crosses itself, or comes within 0.05 m (a tube's thickness) of itself, measured square to the walls
+- a run that crosses itself, even under an open bay, or comes within 0.05 m (a tube's thickness) of itself, measured square to the walls
 - `close` where the run isn't exactly back at its start, and a run that meets its start without `close`
 - a bay length, width, lift height or stock length under 0.05 m or over 6.4 m (the longest tube)
 - zero lifts or repeats, more than 1,000 lifts, or more than 100,000 bays and returns
+- a range of lifts whose first number is above its second, which points to the first
 - a stock with no lengths, with more than 20, or with one given twice
 - a stock with no tube long enough for the transoms, which points to `stock`, or else for some ledger, which points to the first such bay
 
@@ -114,7 +117,7 @@ It exits with 0 for a list, 1 for a mistake in the job, 2 for a wrong option or 
 
 ## What's proved and what's tested
 
-The proofs begin once a job has been read into a run, and end where its counts and its load are handed over to be printed. Those on the layout and the standards are stated against src/ground.stet, which says where each bay's four standards stand. Those on ledgers and transoms go bay by bay along the run, by the definitions at the end of src/parts.stet. Those on the stock use the definitions at the ends of src/stacks.stet, src/yard.stet and src/load.stet. None of these shares logic with the code, so read them as part of the proofs. Here "bay" includes corner bays.
+The proofs begin once a job has been read into a run, and end where its counts and its load are handed over to be printed. Those on the layout and the standards are stated against src/ground.stet, which says where each bay's four standards stand and which lifts it has. Those on ledgers and transoms go bay by bay and lift by lift, by that and the definitions at the end of src/parts.stet. Those on the stock use the definitions at the ends of src/stacks.stet, src/yard.stet and src/load.stet. None of these shares logic with the code, so read them as part of the proofs. Here "bay" includes corner bays.
 
 Proved, for every run:
 
@@ -124,9 +127,9 @@ Proved, for every run:
 
 Proved, for every run that gets a list:
 
-- One standard is counted for each place where any bay has a corner, however many bays meet there. Its height is that of the tallest bay that stands on it.
-- The transoms are the two at each lift that each bay would need alone, less one at each lift that a bay and the next both reach, including at corners and where the run closes. That those two transoms are in the same place is only tested.
-- Each bay is counted two ledgers of its own length at each lift.
+- One standard is counted for each place where any bay has a corner, however many bays meet there. It reaches from the ground to the highest top lift of the bays that stand on it, whichever lifts they start at.
+- The transoms are the two at each lift that each bay would need alone, less one at each lift that a bay and the next both have, including at corners and where the run closes. That those two transoms are in the same place is only tested.
+- Each bay is counted two ledgers of its own length at each lift that it has, and none where it's open. A corner bay has every lift up to its top.
 
 Proved, for every run that has a stock and gets a list:
 
@@ -142,7 +145,7 @@ Two steps of reading are proved by themselves: a repeat gives exactly its copies
 
 Only tested:
 
-- **Reading the notation,** with its nested repeats, its stock, its limits and the spots of its mistakes. A second reader (src/reference.tests) has to give the same run or the same spot, on generated and damaged jobs.
+- **Reading the notation,** with its nested repeats, its ranges of lifts, its stock, its limits and the spots of its mistakes. A second reader (src/reference.tests) has to give the same run or the same spot, on generated and damaged jobs.
 - **Turning the counts, the load and the weight into the printed list, and the reason given for a refused layout or stock.** A model that erects and loads a scaffold piece by piece (src/model.tests) has to give the same words, to the millimetre.
 - **Ties between sets of tubes for a standard.** That model tries every set, and has to choose the same one.
 - **An error's line, column and underline,** on damaged jobs. A number that's left out has to be reported at the gap, and whatever an error says it expected has to be allowed there. The rest of the wording, and how a long line is cut, are tested only on examples.

@@ -14,8 +14,9 @@ import ./yard
 //
 // The notation, where lengths are in metres and # begins a comment:
 //   2.4@3            a bay 2.4 m long and 3 lifts high
+//   2.4@3-5          a bay with only lifts 3 to 5, open below, on full-height standards
 //   L  R             a return to the left or right, which adds a square corner bay
-//   4x2.4@3          four such bays
+//   4x2.4@3          four bays of 2.4@3
 //   2x(2.4@3 L)      everything in the brackets, twice
 //   close            last of all: the run joins its own start
 //   width 1.2        at the start: the scaffold's width (1.2 if not given)

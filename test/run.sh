@@ -32,6 +32,7 @@ expect_text err 'no such file or folder'
 expect_exit 0 "$PROGRAM" --help
 expect_text out usage
 expect_text out '2.4@3'
+expect_text out '2.4@3-5'
 expect_text out 'stock ('
 expect_text out '4.4 kg'
 
