@@ -117,19 +117,23 @@ It exits with 0 for a list, 1 for a mistake in the job, 2 for a wrong option or 
 
 ## What's proved and what's tested
 
-The proofs begin once a job has been read into a run, and end where its counts and its load are handed over to be printed. Those on the layout and the standards are stated against src/ground.stet, which says where each bay's four standards stand and which lifts it has. Those on ledgers and transoms go bay by bay and lift by lift, by that and the definitions at the end of src/parts.stet. Those on the stock use the definitions at the ends of src/stacks.stet, src/yard.stet and src/load.stet. None of these shares logic with the code, so read them as part of the proofs. Here "bay" includes corner bays.
+The proofs begin once a job has been read into a run, and end with its counts and its load. Reading the job and wording the list are only tested. The proofs don't rule out a crash: arithmetic and indexes that aren't proved safe are checked at run time. Here "bay" includes corner bays.
 
 Proved, for every run:
 
-- It's refused if it says `close` and doesn't end at its start, or if two bays that aren't neighbours have less than 0.05 m between them, measured square to the walls. Otherwise its neighbouring bays touch without overlapping, and it gets a list unless its stock is too short.
-- If its layout is refused, the error's spot is `close` when it doesn't close, and otherwise the first bay or return that runs into an earlier one.
-- If its layout passes and it has a stock, it's refused exactly when no tube is 0.2 m longer than its width, or than one of its bays. The error's spot is `stock` in the first case, and otherwise the first such bay.
+- Its layout is refused in these two cases, and no others:
+  - It says `close` and doesn't end at its start. The error points to `close`.
+  - Otherwise, two bays that aren't neighbours are less than 0.05 m apart. The error points to the first bay or return that runs into an earlier one. The gap is measured square to the walls, between the centres of tubes, and doesn't allow for tube ends that stick out.
+- If its layout passes, neighbours touch without overlapping. The bays on either side of a corner bay are neighbours too.
+- If its layout passes, it gets a list unless it has a stock that's too short, in one of two ways:
+  - No tube is at least 0.2 m longer than the width. The error points to `stock`.
+  - Otherwise, no tube is at least 0.2 m longer than some bay. The error points to the first such bay.
 
 Proved, for every run that gets a list:
 
 - One standard is counted for each place where any bay has a corner, however many bays meet there. It reaches from the ground to the highest top lift of the bays that stand on it, whichever lifts they start at.
-- The transoms are the two at each lift that each bay would need alone, less one at each lift that a bay and the next both have, including at corners and where the run closes. That those two transoms are in the same place is only tested.
-- Each bay is counted two ledgers of its own length at each lift that it has, and none where it's open. A corner bay has every lift up to its top.
+- Each bay gets two ledgers of its own length at each lift that it has, and none where it's open. A corner bay has every lift up to its top.
+- Each bay gets two transoms at each lift that it has. Where a bay and the next have the same lift, one is taken off as shared, including at corners and where the run closes. That the two bays need it in the same place is only tested.
 
 Proved, for every run that has a stock and gets a list:
 
@@ -137,19 +141,21 @@ Proved, for every run that has a stock and gets a list:
 - Every ledger and transom is one tube, the shortest in stock that has 0.2 m to spare.
 - The load has exactly the tubes, base plates, sleeves and couplers of the counted parts, so a shared piece is loaded once.
 
-Proved by itself: a load's weight is its exact weight, rounded up to a whole kilogram.
+Proved, for any load: its weight is the exact total, rounded up to a whole kilogram.
 
-Proved of the command: apart from `--help`, it writes to standard output at most once, and that's the list for the run that it read and passed. For every job that it reads, it either tries to write that list, or prints the error for the mistake that was found in that job and exits with 1. Once it has accepted its command line, it exits with 0 exactly when the list has been written.
+Proved of the command:
 
-Two steps of reading are proved by themselves: a repeat gives exactly its copies or fails at the limit of 100,000, and joining returns to their bays loses and reorders nothing. Which steps they're given is only tested.
+- Apart from `--help`, all that it writes to standard output is one list, for a job that passed every check.
+- For every job that it reads, it either tries to write the list, or prints the error for that job's mistake and exits with 1.
+- Once it has accepted its command line, it exits with 0 exactly when the list has been written.
 
 Only tested:
 
-- **Reading the notation,** with its nested repeats, its ranges of lifts, its stock, its limits and the spots of its mistakes. A second reader (src/reference.tests) has to give the same run or the same spot, on generated and damaged jobs.
+- **Reading the notation,** with its nested repeats, its ranges of lifts, its stock, its limits and the spots of its mistakes. A second reader (src/reference.tests) has to give the same run or the same spot, on generated and damaged jobs. Just two small steps of reading are proved: a repeat gives exactly its copies or fails at the limit of 100,000, and joining returns to their bays loses and reorders nothing.
 - **Turning the counts, the load and the weight into the printed list, and the reason given for a refused layout or stock.** A model that erects and loads a scaffold piece by piece (src/model.tests) has to give the same words, to the millimetre.
 - **Ties between sets of tubes for a standard.** That model tries every set, and has to choose the same one.
 - **An error's line, column and underline,** on damaged jobs. A number that's left out has to be reported at the gap, and whatever an error says it expected has to be allowed there. The rest of the wording, and how a long line is cut, are tested only on examples.
 - **Reading all of a file or a pipe,** with a job of 100,000 lines.
 - **Speed,** with the largest jobs packed into stairs, rows and spirals, and in 1,000 heights from 20 lengths of tube (test/speed.sh).
 
-Arithmetic and indexes that aren't proved safe are checked at run time, and the proofs don't rule out a crash.
+To check what the proofs say, read the definitions that they use, which share no logic with the code. src/ground.stet says where each bay's standards stand and which lifts it has. The rest are at the ends of src/parts.stet, src/stacks.stet, src/yard.stet and src/load.stet.
