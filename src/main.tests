@@ -72,6 +72,31 @@ test "a job with a stock gets each part's tubes, a load and a weight" {
      52  coupler
 
     Weight: 564 kg
+    Not included: boards, braces, guardrails and ties
+
+    """
+}
+
+test "the weight is followed by what it leaves out" {
+  expect parts_list_for("stock (6.4 3 1.5) 4x2.4@3") == """
+    Open run of 4 bays and 0 returns, 1.2 m wide, in 2 m lifts
+
+    Qty  Part      Size           Each from
+     10  standard  6 m (3 lifts)  6.4
+     24  ledger    2.4 m          3
+     15  transom   1.2 m          1.5
+
+    Total: 10 standards, 24 ledgers, 15 transoms
+
+    Qty  Load
+     10  tube 6.4 m
+     24  tube 3 m
+     15  tube 1.5 m
+     10  base plate
+     78  coupler
+
+    Weight: 786 kg
+    Not included: boards, braces, guardrails and ties
 
     """
 }
@@ -99,6 +124,7 @@ test "a house is loaded with its shared pieces once, and each table sizes its ow
     540  coupler
 
     Weight: 4950 kg
+    Not included: boards, braces, guardrails and ties
 
     """
 }
@@ -129,6 +155,7 @@ test "equal tubes in a standard are written together" {
     114  coupler
 
     Weight: 820 kg
+    Not included: boards, braces, guardrails and ties
 
     """
 }
@@ -153,6 +180,7 @@ test "a load with no joints has no row of sleeves" {
      42  coupler
 
     Weight: 435 kg
+    Not included: boards, braces, guardrails and ties
 
     """
 }
@@ -179,6 +207,7 @@ test "a standard can leave out the longest tubes to waste less" {
      86  coupler
 
     Weight: 823 kg
+    Not included: boards, braces, guardrails and ties
 
     """
 }
@@ -259,6 +288,7 @@ test "the load of open bays follows from their parts" {
      44  coupler
 
     Weight: 516 kg
+    Not included: boards, braces, guardrails and ties
 
     """
 }

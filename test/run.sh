@@ -35,6 +35,8 @@ expect_text out '2.4@3'
 expect_text out '2.4@3-5'
 expect_text out 'stock ('
 expect_text out '4.4 kg'
+expect_text out 'Not included: boards, braces, guardrails and ties'
+expect_text out "What the scaffold can bear isn't checked"
 
 # The largest job, with every size at its limit.
 expect_exit 0 "$PROGRAM" -e 'width 6.4 lift-height 6.4 4x(24999x6.4@1000 L) close'
