@@ -226,7 +226,8 @@ fn load(job: Job, standards: [Int], horizontals: [Int]) -> List<Text> {
   }
 
   tenths_of_grams = 44 * tubes.sum() + 10_000 * fittings.size
-  lines + ["", "Weight: {(tenths_of_grams + 9999) / 10_000} kg"]
+  weight = "Weight: {(tenths_of_grams + 9999) / 10_000} kg"
+  lines + ["", weight, "Not included: boards, braces, guardrails and ties"]
 }
 
 fn standard_tubes(job: Job, lifts: Int) -> List<Int> {
