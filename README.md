@@ -86,13 +86,14 @@ With a `stock`, the list says what each part is made from, and adds up the load:
      52  coupler
 
     Weight: 564 kg
+    Not included: boards, braces, guardrails and ties
 
 The yard is taken to have plenty of each length, and tubes are never cut.
 
 - **A standard** is tubes stacked end to end, to at least its full height. It takes the fewest tubes, and then the least total length. If sets still tie, it takes the one with the longer longest tube, then the longer second, and so on. So from 4, 3, 2 and 1, a 9 m standard is `2x4 + 1`.
 - **A ledger or a transom** is never joined. It's the shortest tube that's at least 0.2 m longer than its size, so that couplers can grip it.
 - **Fittings** are a base plate for each standard, a sleeve at each joint, and two couplers for each ledger and transom.
-- **The weight** assumes 4.4 kg for each metre of tube and 1 kg for each fitting. The exact total is rounded up to a whole kilogram.
+- **The weight** assumes 4.4 kg for each metre of tube and 1 kg for each fitting. The exact total is rounded up to a whole kilogram. It's only the weight of what's listed, so the line under it says what else the truck has to carry.
 
 ## Mistakes
 

@@ -25,6 +25,9 @@ import ./yard
 //
 // With a stock, the list also gives the tubes and fittings to load, and their weight.
 // That assumes 4.4 kg for each metre of tube, and 1 kg for each fitting.
+// Not included: boards, braces, guardrails and ties.
+//
+// What the scaffold can bear isn't checked.
 data Options {
   file: cli.FileOrDash?,
   job: Text?,  // read the job from this argument

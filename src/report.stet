@@ -36,7 +36,8 @@ fn load_list(load: Load) -> Text {
   rows.push(["{load.base_plates}", "base plate"])
   if load.sleeves > 0 { rows.push(["{load.sleeves}", "sleeve"]) }
   rows.push(["{load.couplers}", "coupler"])
-  "{unicode.format_table(rows, [:right])}\nWeight: {load.kilograms()} kg\n"
+  weight = "Weight: {load.kilograms()} kg\nNot included: boards, braces, guardrails and ties\n"
+  "{unicode.format_table(rows, [:right])}\n{weight}"
 }
 
 fn row(quantity: Int, part: Str, size: Str, each_from: Text?) -> List<Text> {
