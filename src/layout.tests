@@ -64,6 +64,30 @@ test "a run that meets its start has to say so" {
   expect outcome("3x(2@1 L) 2@1")
     == "3x(2@1 L) [2@1]: bay 4 runs into bay 1; if the run joins its start, end it with `L close`"
   expect outcome("1@1 L 3x(2@1 L) 1@1").ends_with("end it with `close`")
+  expect outcome("3x(2.4@3 R) 2.4@3")
+    == "3x(2.4@3 R) [2.4@3]: bay 4 runs into bay 1; if the run joins its start, end it with `R close`"
+}
+
+test "a run that goes round twice isn't told to close" {
+  expect outcome("7x(2.4@3 L) 2.4@3") == "7x([2.4@3] L) 2.4@3: bay 4 runs into bay 1"
+  expect outcome("1@1 7x(R 2@1) R 1@1").ends_with("runs into bay 1")
+}
+
+test "nor is it told to add a last return" {
+  expect outcome("7x(2.4@3 L) 2.4@3 close")
+    == "7x(2.4@3 L) 2.4@3 [close]: the run doesn't close: it has 7 L and 0 R, and going round takes exactly four more of one"
+}
+
+test "a last return is only offered if the run can have one more" {
+  // These have 99,999 bays and returns, and then 100,000.
+  three_walls = "2x(24999x2@1 L) 24999x2@1 L"
+  expect outcome("{three_walls} 24999x2@1").ends_with("end it with `L close`")
+  full = "{three_walls} 24998x2@1 2x1@1"
+  expect outcome(full).ends_with("runs into bay 1")
+  expect outcome("{full} close").contains("it has 3 L and 0 R")
+
+  // This has 100,000 too, but `close` by itself adds nothing to them.
+  expect outcome("24997x2@1 L 3x(24998x2@1 L) 5x0.4@1").ends_with("end it with `close`")
 }
 
 test "a bay is hit however far back it is" {
