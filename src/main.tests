@@ -482,6 +482,12 @@ fn outcome(text: Str) -> List<Text> {
   list.lines().map(line => line.words().list().join(" "))
 }
 
+// The error's message, or none if the job gets a list.
+fn mistake_in(text: Str) -> Text? {
+  _ = parts_list_for(text) catch mistake { return mistake.message }
+  none
+}
+
 // Returns whether the job gets a list.
 fn expect_as_modelled(job: Job) -> Bool {
   run = "{written(job.legs)}{if job.is_closed { " close" } else { "" }}"
@@ -629,6 +635,28 @@ test "a run that nearly comes back to its start matches the model" (
     legs: sized,
     is_closed,
   })
+}
+
+test "an error offers an ending exactly if the run, so ended, gets a list" (
+  legs: List<AnyLeg>,
+  filler: AnyLeg,
+  width: AnySize,
+  start: u8,
+) {
+  sizing = each(Sizing.all)
+  half = half_way_round(legs.first_items(6), filler, each(Way.left, Way.right), start)
+
+  // The run goes round once or twice, and stops at its last bay.
+  var run = each(half + half, half + half + half + half).map(leg => leg.under(sizing))
+  run[run.size - 1].then = :straight
+  job = "width {in_metres(width.under(sizing))} {written(run)}"
+
+  endings = ["close", "L close", "R close"]
+  working = endings.filter(ending => mistake_in("{job} {ending}") is none)
+  for given in [job, "{job} close"] {
+    message = mistake_in(given) else continue
+    expect (given, endings.filter(ending => message.contains("`{ending}`"))) == (given, working)
+  }
 }
 
 test "every way to turn six bays matches the model" {

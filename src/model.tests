@@ -157,7 +157,8 @@ fn ending_that_closes(job: Job) -> Text? {
   if job.legs[last].then != :straight { return none }
   for (way, ending) in [(Way.straight, "close"), (Way.left, "L close"), (Way.right, "R close")] {
     legs = job.legs[..last] + [Leg { ..job.legs[last], then: way }]
-    if erected(Job { ..job, legs }).is_at_start() { return ending }
+    site = erected(Job { ..job, legs, is_closed: true })
+    if site.is_at_start() and site.first_collision is none { return ending }
   }
 
   none
