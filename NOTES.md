@@ -14,6 +14,7 @@ None. The owner has settled the earlier ones: the limits stay, the gap is measur
 8. A job that the stock can't build gets an error at the spot, and nothing to load from.
 9. A bay's standards stand on the ground and reach its top lift, whichever lift it starts at.
 10. Ranges of lifts don't change the list of a job that has none.
+11. If I end the run as an error about its layout tells me to, the layout passes.
 
 ## Other rules
 - Only one mistake is reported. Mistakes in the writing come first, then a return that lacks a bay on one side, then a run that doesn't close, then a run that hits itself, then a stock that's too short for the transoms, and last one that's too short for a ledger.
@@ -21,5 +22,7 @@ None. The owner has settled the earlier ones: the limits stay, the gap is measur
 - Each number of a range of lifts is checked as a lone one is, from left to right, so `2.4@-5` points to the `-` and `2.4@5-0` to the `0`. If both are fine but the first is above the second, the error points to the first.
 - In the stock, a `(` or `)` that's left out is reported in the same way, so `stock (3 1.5 2.4@2` points to the `2.4`. An empty `stock ()` points to the `)`, and a stock of too many lengths to the 21st.
 - An error offers only what could be written at its spot.
+- A run that already has 100,000 bays and returns isn't offered `L close` or `R close`, since the return would take it past the limit.
+- A run that ends in a return is told that it "needs a bay or `close` after it" whether or not it would close, since its layout hasn't been looked at yet.
 - A line ends at LF, CR LF or a lone CR, and a column counts characters. A byte-order mark at the start is ignored, however the job is given.
 - Outside comments, the notation is ASCII. A comment may hold any bytes, but a Unicode line break ends it and is refused, so that it can't hide the bays that follow.

@@ -114,6 +114,8 @@ Besides anything that isn't in the notation, it refuses:
 - a stock with no lengths, with more than 20, or with one given twice
 - a stock with no tube long enough for the transoms, which points to `stock`, or else for some ledger, which points to the first such bay
 
+An error about the layout offers `close`, `L close` or `R close` only if the layout would then pass.
+
 It exits with 0 for a list, 1 for a mistake in the job, 2 for a wrong option or a file that can't be read, and 3 if the list couldn't be written.
 
 ## What's proved and what's tested
@@ -125,6 +127,7 @@ Proved, for every run:
 - Its layout is refused in these two cases, and no others:
   - It says `close` and doesn't end at its start. The error points to `close`.
   - Otherwise, two bays that aren't neighbours are less than 0.05 m apart. The error points to the first bay or return that runs into an earlier one. The gap is measured square to the walls, between the centres of tubes, and doesn't allow for tube ends that stick out.
+- An ending that's picked for a refused layout, such as `L close`, gives a run whose layout passes. That's checked each time, by laying the run out again. Adding the ending to the run, and putting it in the error, are only tested.
 - If its layout passes, neighbours touch without overlapping. The bays on either side of a corner bay are neighbours too.
 - If its layout passes, it gets a list unless it has a stock that's too short, in one of two ways:
   - No tube is at least 0.2 m longer than the width. The error points to `stock`.
@@ -154,6 +157,7 @@ Only tested:
 
 - **Reading the notation,** with its nested repeats, its ranges of lifts, its stock, its limits and the spots of its mistakes. A second reader (src/reference.tests) has to give the same run or the same spot, on generated and damaged jobs. Just two small steps of reading are proved: a repeat gives exactly its copies or fails at the limit of 100,000, and joining returns to their bays loses and reorders nothing.
 - **Turning the counts, the load and the weight into the printed list, and the reason given for a refused layout or stock.** A model that erects and loads a scaffold piece by piece (src/model.tests) has to give the same words, to the millimetre.
+- **The endings that an error offers.** Generated runs are written out again with each ending, and the error has to offer just those that get a list.
 - **Ties between sets of tubes for a standard.** That model tries every set, and has to choose the same one.
 - **An error's line, column and underline,** on damaged jobs. A number that's left out has to be reported at the gap, and whatever an error says it expected has to be allowed there. The rest of the wording, and how a long line is cut, are tested only on examples.
 - **Reading all of a file or a pipe,** with a job of 100,000 lines.

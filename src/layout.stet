@@ -3,7 +3,7 @@
 part proofs/layout
 
 import ./ground
-import ./scaffold { Metres, Mistake, Run, Spot, Turn, metres_text, tube_thickness }
+import ./scaffold { Metres, Mistake, Return, Run, Spot, Turn, metres_text, tube_thickness }
 
 table Heading | eastward: Int | northward: Int {
   east        | 1             | 0
@@ -254,13 +254,37 @@ pub fn check(run: Run) {
   }
 }
 
-// What could be written after the last bay to bring the run exactly to its start.
+// What could be written after the last bay to close the run, so that its layout passes.
 fn closing_words(run: Run, last: Frame) -> Text? {
+  claim if result == "close" { ground.can_be_built(closed_with(run, none)) }
+  claim if result == "L close" { ground.can_be_built(closed_with(run, :left)) }
+  claim if result == "R close" { ground.can_be_built(closed_with(run, :right)) }
+
   if run.bays[run.bays.size - 1].corner is not none { return none }
-  if last == first_frame { return "close" }
-  if last.after_return(:left, run.width) == first_frame { return "L close" }
-  if last.after_return(:right, run.width) == first_frame { return "R close" }
-  none
+
+  // Only one ending can leave the run heading east, as it began.
+  (words, turn): (Str, Turn?) = match last.heading {
+    :east => ("close", none)
+    :south => ("L close", :left)
+    :north => ("R close", :right)
+    :west => return none
+  }
+
+  closed = closed_with(run, turn)
+  plan = lay_out(closed)
+  proof no_clash_is_no_collision(plan, closed)
+  if plan.sections.size > scaffold.max_bays_and_returns { return none }
+  if plan.last_frame == first_frame and plan.find_clash() is none { words } else { none }
+}
+
+// The run with `close` after its last bay, and any return before that. Neither is in the job's
+// text, so they're given that bay's spot.
+fn closed_with(take run: Run, turn: Turn?) -> Run {
+  last = run.bays.size - 1
+  spot = run.bays[last].spot
+  var closed = Run { ..run, close: spot }
+  closed.bays[last].corner = turn.map(way => Return { turn: way, spot })
+  closed
 }
 
 fn why_not_closed(run: Run, last: Frame) -> Text {
