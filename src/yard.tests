@@ -23,6 +23,21 @@ test "the longest bay that the notation allows is too long for any stock" {
   expect outcome("stock (6.4) 6.2@1 6.4@1").starts_with("stock (6.4) 6.2@1 [6.4@1]: ")
 }
 
+test "a size that no stock could make is told its limit, whatever is in stock" {
+  stock = each("(6.4)", "(3 1.5)")
+  size = each("6.201", "6.3", "6.4")
+  why = "so that a 6.4 m tube has 0.2 m to spare"
+  expect outcome("stock {stock} {size}@1")
+    == "stock {stock} [{size}@1]: with a stock, a bay's length can be at most 6.2 m, {why}"
+  expect outcome("width {size} stock {stock} 2@1")
+    == "width {size} [stock] {stock} 2@1: with a stock, the width can be at most 6.2 m, {why}"
+}
+
+test "a size of up to 6.2 m is told which tube it needs, even if a longer bay follows" {
+  expect outcome("stock (3 1.5) 6.2@1 6.3@1")
+    == "stock (3 1.5) [6.2@1] 6.3@1: this bay's ledgers need a tube of at least 6.4 m, but the longest in stock is 3 m"
+}
+
 test "a ledger or a transom is the shortest tube with 0.2 m to spare" {
   run = notation.read("width 0.8 stock (4 1 3 2) 1.8@1 L 1.801@1 0.05@1")
   chosen = makeup(run, run.stock else panic("no stock"), parts.count(run))
