@@ -714,3 +714,24 @@ test "every size is listed to the millimetre" {
     expect expect_as_modelled(Job { width: 6450 - size, lift_height: size, legs, is_closed: false })
   }
 }
+
+// The number that follows these words in a message.
+fn number_after(words: Str, message: Str) -> Text? {
+  rest = try message.cut_text(words).1
+  rest.cut(' ').0
+}
+
+test "every size gets a list once the job is changed as its stock's error says" {
+  job = each("width 0.05 stock (TUBE) SIZE@1", "width SIZE stock (TUBE) 0.05@1")
+  for millimetres in 51..=6400 {
+    size = in_metres(millimetres)
+    message = mistake_in(job.replace("TUBE", "0.25").replace("SIZE", size))
+      else panic("a 0.25 m tube is too short")
+
+    // Where the error only limits the size, the yard gets the longest tube there is.
+    mended = job
+      .replace("TUBE", number_after("at least ", message) else "6.4")
+      .replace("SIZE", number_after("at most ", message) else size)
+    expect (mended, mistake_in(mended)) == (mended, none)
+  }
+}

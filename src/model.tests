@@ -129,16 +129,20 @@ fn tube_for(job: Job, size: Int) -> Int? { job.stock.sorted().first_where(it => 
 fn shortage(job: Job) -> Verdict? {
   longest = try job.stock.max()
   if tube_for(job, job.width) is none {
-    return :stock_refused("the transoms {need(job.width, longest)}")
+    return :stock_refused(need("the transoms", "the width", job.width, longest))
   }
 
   index = try job.legs.find_where(leg => tube_for(job, leg.length) is none)
   position = index + job.legs[..index].count(leg => leg.then != :straight)
-  :refused(position, "this bay's ledgers {need(job.legs[index].length, longest)}")
+  :refused(position, need("this bay's ledgers", "a bay's length", job.legs[index].length, longest))
 }
 
-fn need(size: Int, longest: Int) -> Text {
-  "need a tube of at least {in_metres(size + 200)} m, but the longest in stock is {in_metres(longest)} m"
+fn need(pieces: Str, name: Str, size: Int, longest: Int) -> Text {
+  if size > 6200 {
+    return "with a stock, {name} can be at most 6.2 m, so that a 6.4 m tube has 0.2 m to spare"
+  }
+
+  "{pieces} need a tube of at least {in_metres(size + 200)} m, but the longest in stock is {in_metres(longest)} m"
 }
 
 fn names(job: Job) -> List<Text> {
