@@ -15,6 +15,7 @@ None. The owner has settled the earlier ones: the limits stay, the gap is measur
 9. A bay's standards stand on the ground and reach its top lift, whichever lift it starts at.
 10. Ranges of lifts don't change the list of a job that has none.
 11. If I end the run as an error about its layout tells me to, the layout passes.
+12. No error asks me for a tube that a stock may not have.
 
 ## Other rules
 - Only one mistake is reported. Mistakes in the writing come first, then a return that lacks a bay on one side, then a run that doesn't close, then a run that hits itself, then a stock that's too short for the transoms, and last one that's too short for a ledger.

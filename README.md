@@ -112,7 +112,7 @@ Besides anything that isn't in the notation, it refuses:
 - zero lifts or repeats, more than 1,000 lifts, or more than 100,000 bays and returns
 - a range of lifts whose first number is above its second, which points to the first
 - a stock with no lengths, with more than 20, or with one given twice
-- a stock with no tube long enough for the transoms, which points to `stock`, or else for some ledger, which points to the first such bay
+- a stock with no tube long enough for the transoms, which points to `stock`, or else for some ledger, which points to the first such bay. So with a stock, the width and a bay's length can be at most 6.2 m, and over that the error gives this limit and asks for no tube
 
 An error about the layout offers `close`, `L close` or `R close` only if the layout would then pass.
 
@@ -158,6 +158,7 @@ Only tested:
 - **Reading the notation,** with its nested repeats, its ranges of lifts, its stock, its limits and the spots of its mistakes. A second reader (src/reference.tests) has to give the same run or the same spot, on generated and damaged jobs. Just two small steps of reading are proved: a repeat gives exactly its copies or fails at the limit of 100,000, and joining returns to their bays loses and reorders nothing.
 - **Turning the counts, the load and the weight into the printed list, and the reason given for a refused layout or stock.** A model that erects and loads a scaffold piece by piece (src/model.tests) has to give the same words, to the millimetre.
 - **The endings that an error offers.** Generated runs are written out again with each ending, and the error has to offer just those that get a list.
+- **The tube that an error asks for.** For every bay length and width, stocking that tube, or keeping to the limit that's given, has to get a list.
 - **Ties between sets of tubes for a standard.** That model tries every set, and has to choose the same one.
 - **An error's line, column and underline,** on damaged jobs. A number that's left out has to be reported at the gap, and whatever an error says it expected has to be allowed there. The rest of the wording, and how a long line is cut, are tested only on examples.
 - **Reading all of a file or a pipe,** with a job of 100,000 lines.

@@ -1,6 +1,6 @@
 // Finds the tubes in the yard's stock for each part of a run.
 import ./parts { Parts }
-import ./scaffold { Metres, Mistake, Run, Span, Spot, Stock, metres_text }
+import ./scaffold { Metres, Mistake, Run, Span, Spot, Stock, longest_tube, metres_text }
 import ./stacks { Stacker, Tubes }
 
 // How much longer than its size a ledger or a transom has to be, so that couplers can grip it.
@@ -21,18 +21,25 @@ pub fn check(run: Run, stock: Stock) {
 
   longest = stock.longest()
   if run.width + grip > longest {
-    fail too_short(stock.spot, "the transoms", run.width, longest)
+    fail too_short(stock.spot, "the transoms", "the width", run.width, longest)
   }
 
   for bay in run.bays {
     if bay.length + grip > longest {
-      fail too_short(bay.spot, "this bay's ledgers", bay.length, longest)
+      fail too_short(bay.spot, "this bay's ledgers", "a bay's length", bay.length, longest)
     }
   }
 }
 
-fn too_short(spot: Spot, pieces: Str, size: Span, longest: Span) -> Mistake {
-  need = "{pieces} need a tube of at least {metres_text(size + grip)}"
+// Only asks for a tube that a stock may have, and otherwise for a smaller size.
+fn too_short(spot: Spot, pieces: Str, size_name: Str, size: Span, longest: Span) -> Mistake {
+  tube = Span.of(size + grip) else {
+    limit = "with a stock, {size_name} can be at most {metres_text(longest_tube - grip)}"
+    why = "so that a {metres_text(longest_tube)} tube has {metres_text(grip)} to spare"
+    return Mistake { spot, message: "{limit}, {why}" }
+  }
+
+  need = "{pieces} need a tube of at least {metres_text(tube)}"
   Mistake { spot, message: "{need}, but the longest in stock is {metres_text(longest)}" }
 }
 
