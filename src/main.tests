@@ -1,4 +1,5 @@
 // These tests run the real main on a simulated machine.
+import system
 import unicode
 import server/scenarios { CommandResult, run_command, start_command, write_file }
 import ./model { Job, Leg, Millimetres, Small, Way, in_metres }
@@ -346,6 +347,23 @@ test "bytes that aren't UTF-8 are only allowed in a comment" with scenarios {
     write_file("latin", concat(["# caf", [0xe9], "\n2@1 ", [0xd7]]))
     result = run_command("latin")
     expect result.exit_code == 1 and result.stderr.starts_with("latin:2:5: error:")
+  })
+}
+
+test "a byte that isn't UTF-8 is called that, however the job is given" with scenarios {
+  with_tool(() => {
+    job = concat(["2.4@3", [each(0x96, 0xe9)], "5"])
+    write_file("windows", job)
+    wanted = "expected a bay such as `2.4@3`, `L`, `R` or `close`"
+    for (source, result) in [
+      ("windows", run_command("windows")),
+      ("<stdin>", run_command("", input: job)),
+      ("<job>", run_command("-e {system.decode_file_name(job)}")),
+    ] {
+      expect result.exit_code == 1 and result.stdout == ""
+      expect result.stderr.lines()[0]
+        == "{source}:1:6: error: {wanted}, but found a byte that isn't UTF-8"
+    }
   })
 }
 

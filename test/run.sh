@@ -26,6 +26,10 @@ expect_exit 1 "$PROGRAM" -e '3x2.4@3 L 24@3'
 expect_text err '<job>:1:11: error:'
 test ! -s out
 
+# An argument's bad bytes reach the program in another form than a file's.
+expect_exit 1 "$PROGRAM" -e "$(printf '2.4@3 \351')"
+expect_text err "but found a byte that isn't UTF-8"
+
 expect_exit 2 "$PROGRAM" missing
 expect_text err 'no such file or folder'
 
