@@ -414,6 +414,22 @@ test "so does a job with any one byte changed, added or left out" {
   }
 }
 
+test "any bad byte is taken as a stray sign would be, wherever it is, and called a byte" {
+  job = each(sample_job, stocked_job, open_job).replace("é", "e").bytes
+  for at in 0..=job.size {
+    expected = mistake_in(concat([job[..at], "?", job[at..]]).utf8_lossy())
+      .map(message => message.replace("`?`", "a byte that isn't UTF-8"))
+    for byte in 0x80..=0xff {
+      damaged = concat([job[..at], [u8(byte)], job[at..]])
+
+      // As it comes from a file, and as it comes from an argument.
+      for text in [damaged.utf8_lossy(), system.decode_file_name(damaged)] {
+        expect (text, mistake_in(text)) == (text, expected)
+      }
+    }
+  }
+}
+
 // The reference reads the job, and the model erects it.
 fn expect_as_referenced(text: Str) {
   reading = reference.read(text) catch place { return expect_error_at(text, place) }

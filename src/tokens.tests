@@ -28,3 +28,11 @@ test "any token can be named in a message" {
   expect Tokens("\u{1b}").next.description() == "the character U+001B"
   expect Tokens("a".repeat(99)).next.description() == "`{"a".repeat(30)}...`"
 }
+
+test "every character outside ASCII is named by its number, unless it stands for a bad byte" {
+  for code in 0x80..=0x10ffff {
+    c = Char.of(u32(code)) else continue
+    if code is 0xfffd | 0x10fe80..=0x10feff { continue }
+    expect Tokens("{c}").next.description() == "the character U+{code.hex(4).upper_ascii()}"
+  }
+}
