@@ -27,3 +27,4 @@ None. The owner has settled the earlier ones: the limits stay, the gap is measur
 - A run that ends in a return is told that it "needs a bay or `close` after it" whether or not it would close, since its layout hasn't been looked at yet.
 - A line ends at LF, CR LF or a lone CR, and a column counts characters. A byte-order mark at the start is ignored, however the job is given.
 - Outside comments, the notation is ASCII. A comment may hold any bytes, but a Unicode line break ends it and is refused, so that it can't hide the bays that follow.
+- An error calls a bad byte "a byte that isn't UTF-8", however the job is given. A real U+FFFD, or one of U+10FE80 to U+10FEFF, gets those words too. Any other character that isn't printable ASCII is named by its number.

@@ -1,5 +1,6 @@
 // Splits a job into numbers, words and signs, and leaves out its spaces and comments.
 import scan
+import system
 import ./scaffold { Mistake, Spot }
 
 pub type Kind = number | word | sign | end_of_job
@@ -24,9 +25,15 @@ const max_quoted_bytes = 30
 
 fn Token.description(self) -> Text {
   first = @text.chars.first() else return "the end of the job"
+  if @is_bad_byte() { return "a byte that isn't UTF-8" }
   if first is not '!'..='~' { return "the character U+{Int(first).hex(4).upper_ascii()}" }
   if @text.size > max_quoted_bytes { return "`{@text.first_bytes(max_quoted_bytes)}...`" }
   "`{@text}`"
+}
+
+// Such a byte comes from a file as U+FFFD, and from an argument as a private-use character.
+fn Token.is_bad_byte(self) -> Bool {
+  @text == "\u{fffd}" or system.raw_name_bytes(@text).utf8() is none
 }
 
 pub type Tokens { scanner: scan.Scanner, pub readonly next: Token }
