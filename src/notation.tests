@@ -130,6 +130,11 @@ test "a length that no tube could span" {
     == "[{length}]@1: a bay's length must be from 0.05 m (a tube's thickness) to 6.4 m (the longest tube)"
 }
 
+test "a very long number is told the limits, and not blamed on its decimals" {
+  expect outcome("12345678901234567890@1")
+    == "[12345678901234567890]@1: a bay's length must be from 0.05 m (a tube's thickness) to 6.4 m (the longest tube)"
+}
+
 test "a length is never rounded or guessed" {
   length = each("2.4001", "2.4.1", ".")
   expect outcome("{length}@1").starts_with("[{length}]@1: expected a bay's length in metres")
