@@ -135,6 +135,31 @@ test "a very long number is told the limits, and not blamed on its decimals" {
     == "[12345678901234567890]@1: a bay's length must be from 0.05 m (a tube's thickness) to 6.4 m (the longest tube)"
 }
 
+test "a length that's too large gets the same words, however many digits it has" {
+  job = each("N@1", "2xN@1", "width N 2@1", "lift-height N 2@1", "stock (N) 2@1", "stock (3 N) 2@1")
+  (decimals, like) = each(
+    ("", "2400"),
+    (".", "2400"),
+    (".5", "2400"),
+    (".999", "2400"),
+    (".125{"0".repeat(30)}", "2400"),
+    (".0001", "2.4001"),
+    (".{"9".repeat(30)}", "2.4001"),
+    (".4.1", "2.4001"),
+    ("..", "2.4001"),
+  )
+
+  // Only a number that's badly written is quoted, and this leaves the quote out.
+  expected = outcome(job.replace("N", like)).cut_text(", but found").0
+  for digits in 2..=60 {
+    for whole in ["9".repeat(digits), "1".pad_end(digits, '0'), "7".pad_start(digits, '0')] {
+      number = whole + decimals
+      expect outcome(job.replace("N", number)).cut_text(", but found").0
+        == expected.replace("[{like}]", "[{number}]")
+    }
+  }
+}
+
 test "a length is never rounded or guessed" {
   length = each("2.4001", "2.4.1", ".")
   expect outcome("{length}@1").starts_with("[{length}]@1: expected a bay's length in metres")
