@@ -22,6 +22,7 @@ None. The owner has settled the earlier ones: the limits stay, the gap is measur
 - A number that's left out is reported at whatever stands in its place. In `2.4@ 2@3` that's the second bay's `2`, since a number belongs with the `@` or `x` that it touches.
 - Each number of a range of lifts is checked as a lone one is, from left to right, so `2.4@-5` points to the `-` and `2.4@5-0` to the `0`. If both are fine but the first is above the second, the error points to the first.
 - In the stock, a `(` or `)` that's left out is reported in the same way, so `stock (3 1.5 2.4@2` points to the `2.4`. An empty `stock ()` points to the `)`, and a stock of too many lengths to the 21st.
+- A length that's too large is told the limits, however many digits it has. If it also has a digit other than 0 past the third decimal, it's told about its decimals instead.
 - An error offers only what could be written at its spot.
 - A run that already has 100,000 bays and returns isn't offered `L close` or `R close`, since the return would take it past the limit.
 - A run that ends in a return is told that it "needs a bay or `close` after it" whether or not it would close, since its layout hasn't been looked at yet.

@@ -232,15 +232,22 @@ fn value_after(before: Token, edit input: Tokens, wanted: Str) -> Token {
 }
 
 fn read_span(token: Token, name: Str) -> Span {
-  metres =
-    Metres.read(token.text) else fail token.unexpected("{name} in metres, with up to 3 decimals")
-  Span.of(metres) else {
-    shortest = scaffold.metres_text(scaffold.tube_thickness)
-    longest = scaffold.metres_text(scaffold.longest_tube)
-    fail token.mistake(
-      "{name} must be from {shortest} (a tube's thickness) to {longest} (the longest tube)"
-    )
+  if Metres.read(token.text) is some(metres) and Span.of(metres) is some(span) { return span }
+  if not is_written_as_length(token) {
+    fail token.unexpected("{name} in metres, with up to 3 decimals")
   }
+
+  shortest = scaffold.metres_text(scaffold.tube_thickness)
+  longest = scaffold.metres_text(scaffold.longest_tube)
+  fail token.mistake(
+    "{name} must be from {shortest} (a tube's thickness) to {longest} (the longest tube)"
+  )
+}
+
+// Only the decimals are read, since the whole number may be too large for Metres.
+fn is_written_as_length(token: Token) -> Bool {
+  decimals = token.text.cut('.').1 else ""
+  token.kind == :number and token.text != "." and Metres.read("0.{decimals}") is not none
 }
 
 fn read_count(token: Token, things: Str) -> Int {
