@@ -1,7 +1,7 @@
 # Notes
 
 ## Open questions
-None. The owner has settled the earlier ones: the limits stay, the gap is measured square to the walls, and a job is one run.
+None. The owner has settled the earlier ones: the limits stay, the gap is measured square to the walls, and a job is one run. The questions in REVIEWS.md are settled too.
 
 ## Rules that must always hold
 1. A standard or a transom that bays share is on the list exactly once: along a wall, at a corner, and where the run closes.
@@ -24,6 +24,9 @@ None. The owner has settled the earlier ones: the limits stay, the gap is measur
 - In the stock, a `(` or `)` that's left out is reported in the same way, so `stock (3 1.5 2.4@2` points to the `2.4`. An empty `stock ()` points to the `)`, and a stock of too many lengths to the 21st.
 - A length that's too large is told the limits, however many digits it has. If it also has a digit other than 0 past the third decimal, it's told about its decimals instead.
 - An error offers only what could be written at its spot.
+- An opening of any size gets a list, and a tube's spare length isn't checked for room.
+- An open run needs no end mark, so a line that a terminal has cut is read as it arrives.
+- No run starts with a return, even a closed one.
 - A run that already has 100,000 bays and returns isn't offered `L close` or `R close`, since the return would take it past the limit.
 - A run that ends in a return is told that it "needs a bay or `close` after it" whether or not it would close, since its layout hasn't been looked at yet.
 - A line ends at LF, CR LF or a lone CR, and a column counts characters. A byte-order mark at the start is ignored, however the job is given.

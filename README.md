@@ -160,7 +160,7 @@ Only tested:
 - **The endings that an error offers.** Generated runs are written out again with each ending, and the error has to offer just those that get a list.
 - **The tube that an error asks for.** For every bay length and width, stocking that tube, or keeping to the limit that's given, has to get a list.
 - **Ties between sets of tubes for a standard.** That model tries every set, and has to choose the same one.
-- **An error's line, column and underline,** on damaged jobs. A number that's left out has to be reported at the gap, and whatever an error says it expected has to be allowed there. The rest of the wording, and how a long line is cut, are tested only on examples.
+- **An error's line, column and underline,** on damaged jobs. A number that's left out has to be reported at the gap, and whatever an error says it expected has to be allowed there. The words for a byte that isn't UTF-8 are tried with every such byte, and those for a length that's too large with up to 60 digits. The rest of the wording, and how a long line is cut, are tested only on examples.
 - **Reading all of a file or a pipe,** with a job of 100,000 lines.
 - **Speed,** with the largest jobs packed into stairs, rows and spirals, and in 1,000 heights from 20 lengths of tube (test/speed.sh).
 
