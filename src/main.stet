@@ -46,7 +46,7 @@ fn source_name(options: Options) -> Text {
   if options.file?.file() is some(file) { file.text() } else { "<stdin>" }
 }
 
-fn parts_list_for(job: Str) -> Text {
+pub fn parts_list_for(job: Str) -> Text {
   claim if succeeds { notation.read returned _ and layout.check returned _ }
 
   // A job that has been read gets a list exactly if it can be built, and the list is for all of it.

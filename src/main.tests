@@ -2,8 +2,8 @@
 import system
 import unicode
 import server/scenarios { CommandResult, run_command, start_command, write_file }
+import ./answers { error_message, list_lines, mistake_or_ok }
 import ./model { Job, Leg, Millimetres, Small, Way, in_metres }
-import ./pointing { pointed }
 import ./reference { Reading, Where }
 import ./scaffold { Mistake }
 
@@ -229,10 +229,10 @@ test "a job that the stock can't build gets an error and nothing to load from" w
 
 test "a stock that's too short is reported after every other kind of mistake" {
   stock = each("stock (1)", "stock (1.5)")
-  expect outcome("{stock} 2@1 2@0")[0].starts_with("{stock} 2@1 2@[0]: ")
-  expect outcome("{stock} 2@1 L")[0].starts_with("{stock} 2@1 [L]: ")
-  expect outcome("{stock} 2@1 close")[0].starts_with("{stock} 2@1 [close]: ")
-  expect outcome("{stock} 6@1 L 2@1 L 2@1 L 6@1")[0].ends_with("[6@1]: bay 4 runs into bay 1")
+  expect mistake_or_ok("{stock} 2@1 2@0").starts_with("{stock} 2@1 2@[0]: ")
+  expect mistake_or_ok("{stock} 2@1 L").starts_with("{stock} 2@1 [L]: ")
+  expect mistake_or_ok("{stock} 2@1 close").starts_with("{stock} 2@1 [close]: ")
+  expect mistake_or_ok("{stock} 6@1 L 2@1 L 2@1 L 6@1").ends_with("[6@1]: bay 4 runs into bay 1")
 }
 
 test "an open bay has no ledgers or transoms below its lowest lift" {
@@ -338,8 +338,10 @@ test "a wrong range gets an error and no list" with scenarios {
 }
 
 test "nothing can pass under an open bay" {
-  expect outcome("6@3-5 L 2@1 L 2@1 L 6@1") == ["6@3-5 L 2@1 L 2@1 L [6@1]: bay 4 runs into bay 1"]
-  expect outcome("6@1 L 2@1 L 2@1 L 6@3-5") == ["6@1 L 2@1 L 2@1 L [6@3-5]: bay 4 runs into bay 1"]
+  expect mistake_or_ok("6@3-5 L 2@1 L 2@1 L 6@1")
+    == "6@3-5 L 2@1 L 2@1 L [6@1]: bay 4 runs into bay 1"
+  expect mistake_or_ok("6@1 L 2@1 L 2@1 L 6@3-5")
+    == "6@1 L 2@1 L 2@1 L [6@3-5]: bay 4 runs into bay 1"
 }
 
 test "bytes that aren't UTF-8 are only allowed in a comment" with scenarios {
@@ -417,14 +419,14 @@ test "so does a job with any one byte changed, added or left out" {
 test "any bad byte is taken as a stray sign would be, wherever it is, and called a byte" {
   job = each(sample_job, stocked_job, open_job).replace("é", "e").bytes
   for at in 0..=job.size {
-    expected = mistake_in(concat([job[..at], "?", job[at..]]).utf8_lossy())
+    expected = error_message(concat([job[..at], "?", job[at..]]).utf8_lossy())
       .map(message => message.replace("`?`", "a byte that isn't UTF-8"))
     for byte in 0x80..=0xff {
       damaged = concat([job[..at], [u8(byte)], job[at..]])
 
       // As it comes from a file, and as it comes from an argument.
       for text in [damaged.utf8_lossy(), system.decode_file_name(damaged)] {
-        expect (text, mistake_in(text)) == (text, expected)
+        expect (text, error_message(text)) == (text, expected)
       }
     }
   }
@@ -434,7 +436,7 @@ test "any bad byte is taken as a stray sign would be, wherever it is, and called
 fn expect_as_referenced(text: Str) {
   reading = reference.read(text) catch place { return expect_error_at(text, place) }
   match model.verdict(job_of(reading)) {
-    :listed(lines) => expect outcome(text) == lines
+    :listed(lines) => expect list_lines(text) == lines
     :refused(position, _) => expect_error_at(text, reading.steps[position].1)
     :stock_refused(_) => expect_error_at(text, (reading.stock else panic("there's a stock")).1)
   }
@@ -510,35 +512,23 @@ fn settings(job: Job) -> Text {
   "{sizes} stock ({job.stock.map(length => in_metres(length)).join(" ")})"
 }
 
-// The printed list's lines, with one space between words, or else the job's mistake.
-fn outcome(text: Str) -> List<Text> {
-  list = parts_list_for(text) catch mistake { return [pointed(text, mistake)] }
-  list.lines().map(line => line.words().list().join(" "))
-}
-
-// The error's message, or none if the job gets a list.
-fn mistake_in(text: Str) -> Text? {
-  _ = parts_list_for(text) catch mistake { return mistake.message }
-  none
-}
-
 // Returns whether the job gets a list.
 fn expect_as_modelled(job: Job) -> Bool {
   run = "{written(job.legs)}{if job.is_closed { " close" } else { "" }}"
-  found = outcome("{settings(job)} {run}")
+  text = "{settings(job)} {run}"
   match model.verdict(job) {
     :listed(lines) => {
-      expect found == lines
+      expect list_lines(text) == lines
       true
     }
     :refused(position, message) => {
       var words = run.words().map(word => "{word}")
       words[position] = "[{words[position]}]"
-      expect found == ["{settings(job)} {words.join(" ")}: {message}"]
+      expect mistake_or_ok(text) == "{settings(job)} {words.join(" ")}: {message}"
       false
     }
     :stock_refused(message) => {
-      expect found == ["{settings(job).replace("stock", "[stock]")} {run}: {message}"]
+      expect mistake_or_ok(text) == "{settings(job).replace("stock", "[stock]")} {run}: {message}"
       false
     }
   }
@@ -640,9 +630,9 @@ test "a run that comes back to its start matches the model" (
 
   text = "{settings(job)} 2x({written(half)})"
   match model.verdict(job) {
-    :listed(lines) => expect outcome("{text} close") == lines
+    :listed(lines) => expect list_lines("{text} close") == lines
     :refused(_, message) | :stock_refused(message) =>
-      expect outcome("{text} close")[0].ends_with(message)
+      expect mistake_or_ok("{text} close").ends_with(message)
   }
 
   expect parts_list_for(text) fails Mistake { .. }
@@ -686,9 +676,9 @@ test "an error offers an ending exactly if the run, so ended, gets a list" (
   job = "width {in_metres(width.under(sizing))} {written(run)}"
 
   endings = ["close", "L close", "R close"]
-  working = endings.filter(ending => mistake_in("{job} {ending}") is none)
+  working = endings.filter(ending => error_message("{job} {ending}") is none)
   for given in [job, "{job} close"] {
-    message = mistake_in(given) else continue
+    message = error_message(given) else continue
     expect (given, endings.filter(ending => message.contains("`{ending}`"))) == (given, working)
   }
 }
@@ -759,13 +749,13 @@ test "every size gets a list once the job is changed as its stock's error says" 
   job = each("width 0.05 stock (TUBE) SIZE@1", "width SIZE stock (TUBE) 0.05@1")
   for millimetres in 51..=6400 {
     size = in_metres(millimetres)
-    message = mistake_in(job.replace("TUBE", "0.25").replace("SIZE", size))
+    message = error_message(job.replace("TUBE", "0.25").replace("SIZE", size))
       else panic("a 0.25 m tube is too short")
 
     // Where the error only limits the size, the yard gets the longest tube there is.
     mended = job
       .replace("TUBE", number_after("at least ", message) else "6.4")
       .replace("SIZE", number_after("at most ", message) else size)
-    expect (mended, mistake_in(mended)) == (mended, none)
+    expect (mended, error_message(mended)) == (mended, none)
   }
 }

@@ -1,9 +1,9 @@
+import ./answers { pointed }
 import ./model { Millimetres, Small, in_metres }
-import ./pointing { pointed }
 import ./reference { Reading, Where }
 
 // The run written out in full, or else the job's mistake.
-fn outcome(job: Str) -> Text {
+fn read_back(job: Str) -> Text {
   run = read(job) catch mistake { return pointed(job, mistake) }
   var words = List<Text>()
   for bay in run.bays {
@@ -19,9 +19,9 @@ fn outcome(job: Str) -> Text {
 }
 
 test "bays, returns and close" {
-  expect outcome("2.4@3 L 1.829@2 R 3@1") == "2.4@3 L 1.829@2 R 3@1"
-  expect outcome("2.40 @ 3l.5@2 # back\nr CLOSE\n") == "2.4@3 L 0.5@2 R close"
-  expect outcome("0.05@1 6.4@1000") == "0.05@1 6.4@1000"
+  expect read_back("2.4@3 L 1.829@2 R 3@1") == "2.4@3 L 1.829@2 R 3@1"
+  expect read_back("2.40 @ 3l.5@2 # back\nr CLOSE\n") == "2.4@3 L 0.5@2 R close"
+  expect read_back("0.05@1 6.4@1000") == "0.05@1 6.4@1000"
 }
 
 test "settings and their defaults" {
@@ -32,10 +32,10 @@ test "settings and their defaults" {
 }
 
 test "mistakes in settings" {
-  expect outcome("width 1 width 1 2@1") == "width 1 [width] 1 2@1: `width` is already set"
-  expect outcome("2@1 width 1").starts_with("2@1 [width] 1: `width` applies to the whole run")
-  expect outcome("width 0 2@1").starts_with("width [0] 2@1: the width must be from 0.05 m")
-  expect outcome("lift-height").starts_with("lift-height[]: expected the lift-height in metres")
+  expect read_back("width 1 width 1 2@1") == "width 1 [width] 1 2@1: `width` is already set"
+  expect read_back("2@1 width 1").starts_with("2@1 [width] 1: `width` applies to the whole run")
+  expect read_back("width 0 2@1").starts_with("width [0] 2@1: the width must be from 0.05 m")
+  expect read_back("lift-height").starts_with("lift-height[]: expected the lift-height in metres")
 }
 
 test "the stock goes among the other settings, with its lengths in any order" {
@@ -46,58 +46,58 @@ test "the stock goes among the other settings, with its lengths in any order" {
 }
 
 test "mistakes in the stock" {
-  expect outcome("stock (3) stock (4) 2@1") == "stock (3) [stock] (4) 2@1: `stock` is already set"
-  expect outcome("2@1 stock (3)").starts_with("2@1 [stock] (3): `stock` applies to the whole run")
-  expect outcome("stock 3 2@1")
+  expect read_back("stock (3) stock (4) 2@1") == "stock (3) [stock] (4) 2@1: `stock` is already set"
+  expect read_back("2@1 stock (3)").starts_with("2@1 [stock] (3): `stock` applies to the whole run")
+  expect read_back("stock 3 2@1")
     == "stock [3] 2@1: expected `(` as in `stock (6.4 3 1.5)`, but found `3`"
-  expect outcome("stock () 2@1")
+  expect read_back("stock () 2@1")
     == "stock ([)] 2@1: expected a tube's length in metres, but found `)`"
-  expect outcome("stock (3 1.5 3.0) 2.4@2")
+  expect read_back("stock (3 1.5 3.0) 2.4@2")
     == "stock (3 1.5 [3.0]) 2.4@2: 3 m is already in the stock"
 
   wrong = each("0.049", "6.401")
-  expect outcome("stock (3 {wrong})").starts_with("stock (3 [{wrong}]): a tube's length must be")
-  expect outcome("stock (3.0001)").starts_with("stock ([3.0001]): expected a tube's length")
+  expect read_back("stock (3 {wrong})").starts_with("stock (3 [{wrong}]): a tube's length must be")
+  expect read_back("stock (3.0001)").starts_with("stock ([3.0001]): expected a tube's length")
 }
 
 test "a stock whose `)` is left out doesn't take a length from the first bay" {
   wanted = "expected a tube's length in metres or `)`, but found"
-  expect outcome("stock (3 1.5 3@2") == "stock (3 1.5 [3]@2: {wanted} the start of a bay"
-  expect outcome("stock (3\n4x2@2") == "stock (3\n[4]x2@2: {wanted} the start of a repeat"
-  expect outcome("stock (3 width 1 2@1") == "stock (3 [width] 1 2@1: {wanted} `width`"
-  expect outcome("stock (3, 1.5) 2@1") == "stock (3[,] 1.5) 2@1: {wanted} `,`"
-  expect outcome("stock (3") == "stock (3[]: {wanted} the end of the job"
+  expect read_back("stock (3 1.5 3@2") == "stock (3 1.5 [3]@2: {wanted} the start of a bay"
+  expect read_back("stock (3\n4x2@2") == "stock (3\n[4]x2@2: {wanted} the start of a repeat"
+  expect read_back("stock (3 width 1 2@1") == "stock (3 [width] 1 2@1: {wanted} `width`"
+  expect read_back("stock (3, 1.5) 2@1") == "stock (3[,] 1.5) 2@1: {wanted} `,`"
+  expect read_back("stock (3") == "stock (3[]: {wanted} the end of the job"
 }
 
 test "a stock holds up to 20 lengths" {
   twenty = "stock ({List.filled_by(20, at => in_metres(1000 + at)).join(" ")}"
-  expect outcome("{twenty}) 2@1") == "2@1"
-  expect outcome("{twenty} 3) 2@1")
+  expect read_back("{twenty}) 2@1") == "2@1"
+  expect read_back("{twenty} 3) 2@1")
     == "{twenty} [3]) 2@1: the stock can't have more than 20 lengths"
-  expect outcome("{twenty} 2@1") == "{twenty} [2]@1: expected `)`, but found the start of a bay"
+  expect read_back("{twenty} 2@1") == "{twenty} [2]@1: expected `)`, but found the start of a bay"
   for ending in [") 2@1", " 3) 2@1", " 2@1"] {
     expect real_answer(twenty + ending) == reference_answer(twenty + ending)
   }
 }
 
 test "mistakes in a bay" {
-  expect outcome("") == "[]: expected a bay, such as `2.4@3`, but found the end of the job"
-  expect outcome("3 2.4@2") == "[3] 2.4@2: a bay needs a length, `@` and its lifts, as in `2.4@3`"
-  expect outcome("2.4").starts_with("[2.4]: a bay needs")
-  expect outcome("2,4@2")
+  expect read_back("") == "[]: expected a bay, such as `2.4@3`, but found the end of the job"
+  expect read_back("3 2.4@2") == "[3] 2.4@2: a bay needs a length, `@` and its lifts, as in `2.4@3`"
+  expect read_back("2.4").starts_with("[2.4]: a bay needs")
+  expect read_back("2,4@2")
     == "2[,]4@2: expected `@` as in `2.4@3`, or `x` as in `4x2.4@3`, but found `,`"
-  expect outcome("2.4m@3").starts_with("2.4[m]@3: expected `@`")
-  expect outcome("3×2@1").starts_with("3[×]2@1: expected `@`")
-  expect outcome("2@0") == "2@[0]: the number of lifts must be at least 1"
-  expect outcome("2@1.5") == "2@[1.5]: expected a whole number of lifts, but found `1.5`"
-  expect outcome("2@1001") == "2@[1001]: a bay can't have more than 1,000 lifts"
-  expect outcome("2@{"9".repeat(30)}").ends_with("]: that's far too many lifts")
-  expect outcome("-2@1").starts_with("[-]2@1: expected a bay")
+  expect read_back("2.4m@3").starts_with("2.4[m]@3: expected `@`")
+  expect read_back("3×2@1").starts_with("3[×]2@1: expected `@`")
+  expect read_back("2@0") == "2@[0]: the number of lifts must be at least 1"
+  expect read_back("2@1.5") == "2@[1.5]: expected a whole number of lifts, but found `1.5`"
+  expect read_back("2@1001") == "2@[1001]: a bay can't have more than 1,000 lifts"
+  expect read_back("2@{"9".repeat(30)}").ends_with("]: that's far too many lifts")
+  expect read_back("-2@1").starts_with("[-]2@1: expected a bay")
 }
 
 test "a bay can give a range of lifts wherever it's written" {
-  expect outcome("2.4@3-5 2.4@1-5 2.4@4-4 2@1000-1000") == "2.4@3-5 2.4@5 2.4@4-4 2@1000-1000"
-  expect outcome("2x2@2-4L 2x(3 @ 4 - 4) 1@2 # door\n-\n3") == "2@2-4 2@2-4 L 3@4-4 3@4-4 1@2-3"
+  expect read_back("2.4@3-5 2.4@1-5 2.4@4-4 2@1000-1000") == "2.4@3-5 2.4@5 2.4@4-4 2@1000-1000"
+  expect read_back("2x2@2-4L 2x(3 @ 4 - 4) 1@2 # door\n-\n3") == "2@2-4 2@2-4 L 3@4-4 3@4-4 1@2-3"
 }
 
 test "each number of a range has the errors of a lone one" {
@@ -108,30 +108,30 @@ test "each number of a range has the errors of a lone one" {
     ("9999999999999999999999", "that's far too many lifts"),
   )
 
-  expect outcome("2@{wrong}-3") == "2@[{wrong}]-3: {message}"
-  expect outcome("2@3-{wrong}") == "2@3-[{wrong}]: {message}"
-  expect outcome("2@{wrong}-{wrong}") == "2@[{wrong}]-{wrong}: {message}"
+  expect read_back("2@{wrong}-3") == "2@[{wrong}]-3: {message}"
+  expect read_back("2@3-{wrong}") == "2@3-[{wrong}]: {message}"
+  expect read_back("2@{wrong}-{wrong}") == "2@[{wrong}]-{wrong}: {message}"
 }
 
 test "other mistakes in a range" {
   wanted = "expected a whole number of lifts, but found"
-  expect outcome("2.4@-5") == "2.4@[-]5: {wanted} `-`"
-  expect outcome("2.4@2-") == "2.4@2-[]: {wanted} the end of the job"
-  expect outcome("2.4@2--3") == "2.4@2-[-]3: {wanted} `-`"
-  expect outcome("2.4@2- 2@3") == "2.4@2- [2]@3: {wanted} the start of a bay"
-  expect outcome("2.4@2- 3x2@3") == "2.4@2- [3]x2@3: {wanted} the start of a repeat"
-  expect outcome("2.4@2-3-4").starts_with("2.4@2-3[-]4: expected a bay")
-  expect outcome("2.4@2 3@4-3") == "2.4@2 3@[4]-3: a range of lifts goes upward, as in `3-4`"
+  expect read_back("2.4@-5") == "2.4@[-]5: {wanted} `-`"
+  expect read_back("2.4@2-") == "2.4@2-[]: {wanted} the end of the job"
+  expect read_back("2.4@2--3") == "2.4@2-[-]3: {wanted} `-`"
+  expect read_back("2.4@2- 2@3") == "2.4@2- [2]@3: {wanted} the start of a bay"
+  expect read_back("2.4@2- 3x2@3") == "2.4@2- [3]x2@3: {wanted} the start of a repeat"
+  expect read_back("2.4@2-3-4").starts_with("2.4@2-3[-]4: expected a bay")
+  expect read_back("2.4@2 3@4-3") == "2.4@2 3@[4]-3: a range of lifts goes upward, as in `3-4`"
 }
 
 test "a length that no tube could span" {
   length = each("0", "0.049", "6.401", "24", "2400")
-  expect outcome("{length}@1")
+  expect read_back("{length}@1")
     == "[{length}]@1: a bay's length must be from 0.05 m (a tube's thickness) to 6.4 m (the longest tube)"
 }
 
 test "a very long number is told the limits, and not blamed on its decimals" {
-  expect outcome("12345678901234567890@1")
+  expect read_back("12345678901234567890@1")
     == "[12345678901234567890]@1: a bay's length must be from 0.05 m (a tube's thickness) to 6.4 m (the longest tube)"
 }
 
@@ -150,11 +150,11 @@ test "a length that's too large gets the same words, however many digits it has"
   )
 
   // Only a number that's badly written is quoted, and this leaves the quote out.
-  expected = outcome(job.replace("N", like)).cut_text(", but found").0
+  expected = read_back(job.replace("N", like)).cut_text(", but found").0
   for digits in 2..=60 {
     for whole in ["9".repeat(digits), "1".pad_end(digits, '0'), "7".pad_start(digits, '0')] {
       number = whole + decimals
-      expect outcome(job.replace("N", number)).cut_text(", but found").0
+      expect read_back(job.replace("N", number)).cut_text(", but found").0
         == expected.replace("[{like}]", "[{number}]")
     }
   }
@@ -162,47 +162,47 @@ test "a length that's too large gets the same words, however many digits it has"
 
 test "a length is never rounded or guessed" {
   length = each("2.4001", "2.4.1", ".")
-  expect outcome("{length}@1").starts_with("[{length}]@1: expected a bay's length in metres")
+  expect read_back("{length}@1").starts_with("[{length}]@1: expected a bay's length in metres")
 }
 
 test "returns and close out of place" {
-  expect outcome("L 2@1") == "[L] 2@1: a return needs a bay before it"
-  expect outcome("2@1 L") == "2@1 [L]: a return needs a bay or `close` after it"
-  expect outcome("2@1 L R 2@1") == "2@1 L [R] 2@1: two returns need a bay between them"
-  expect outcome("2@1 close 2@1") == "2@1 close [2]@1: nothing may follow `close`"
-  expect outcome("close").starts_with("[close]: expected a bay")
+  expect read_back("L 2@1") == "[L] 2@1: a return needs a bay before it"
+  expect read_back("2@1 L") == "2@1 [L]: a return needs a bay or `close` after it"
+  expect read_back("2@1 L R 2@1") == "2@1 L [R] 2@1: two returns need a bay between them"
+  expect read_back("2@1 close 2@1") == "2@1 close [2]@1: nothing may follow `close`"
+  expect read_back("close").starts_with("[close]: expected a bay")
 }
 
 test "repeats" {
-  expect outcome("1@1 3x2.4@2") == "1@1 2.4@2 2.4@2 2.4@2"
-  expect outcome("2 X (2x2@1 3@2 L) 1x1@1") == "2@1 2@1 3@2 L 2@1 2@1 3@2 L 1@1"
-  expect outcome("1@1 2x(L 2x(2@1 3@1))") == "1@1 L 2@1 3@1 2@1 3@1 L 2@1 3@1 2@1 3@1"
+  expect read_back("1@1 3x2.4@2") == "1@1 2.4@2 2.4@2 2.4@2"
+  expect read_back("2 X (2x2@1 3@2 L) 1x1@1") == "2@1 2@1 3@2 L 2@1 2@1 3@2 L 1@1"
+  expect read_back("1@1 2x(L 2x(2@1 3@1))") == "1@1 L 2@1 3@1 2@1 3@1 L 2@1 3@1 2@1 3@1"
 }
 
 test "mistakes in a repeat" {
-  expect outcome("0x2@1") == "[0]x2@1: the number of repeats must be at least 1"
-  expect outcome("2.4x3@1") == "[2.4]x3@1: expected a whole number of repeats, but found `2.4`"
-  expect outcome("2x L") == "2x [L]: expected a bay or `(` after `x`, but found `L`"
-  expect outcome("1@1 2x()") == "1@1 2x[(]): there's nothing here to repeat"
-  expect outcome("2x(2x(2@1)") == "2x[(]2x(2@1): this `(` needs a `)`"
-  expect outcome("4x(2@1 L close)") == "4x[(]2@1 L close): this `(` needs a `)` before `close`"
-  expect outcome("2@1)") == "2@1[)]: this `)` has no `(` before it"
-  expect outcome("(2@1)x2").starts_with("[(]2@1)x2: brackets need a count before them")
-  expect outcome("2@3x2").starts_with("2@3[x]2: expected a bay")
-  expect outcome("1@1 2x(L 2@1 R) 1@1")
+  expect read_back("0x2@1") == "[0]x2@1: the number of repeats must be at least 1"
+  expect read_back("2.4x3@1") == "[2.4]x3@1: expected a whole number of repeats, but found `2.4`"
+  expect read_back("2x L") == "2x [L]: expected a bay or `(` after `x`, but found `L`"
+  expect read_back("1@1 2x()") == "1@1 2x[(]): there's nothing here to repeat"
+  expect read_back("2x(2x(2@1)") == "2x[(]2x(2@1): this `(` needs a `)`"
+  expect read_back("4x(2@1 L close)") == "4x[(]2@1 L close): this `(` needs a `)` before `close`"
+  expect read_back("2@1)") == "2@1[)]: this `)` has no `(` before it"
+  expect read_back("(2@1)x2").starts_with("[(]2@1)x2: brackets need a count before them")
+  expect read_back("2@3x2").starts_with("2@3[x]2: expected a bay")
+  expect read_back("1@1 2x(L 2@1 R) 1@1")
     == "1@1 2x([L] 2@1 R) 1@1: two returns need a bay between them"
 }
 
 test "a run is refused as soon as it's too long" {
   too_long = ": this takes the run past 100,000 bays and returns"
   expect read("100x(1000x2@1)").bays.size == 100_000
-  expect outcome("100001x2@1") == "[100001]x2@1{too_long}"
-  expect outcome("100000x2@1 L 2@1") == "100000x2@1 [L] 2@1{too_long}"
-  expect outcome("{Int.max_value()}x(9x2@1)") == "[{Int.max_value()}]x(9x2@1){too_long}"
+  expect read_back("100001x2@1") == "[100001]x2@1{too_long}"
+  expect read_back("100000x2@1 L 2@1") == "100000x2@1 [L] 2@1{too_long}"
+  expect read_back("{Int.max_value()}x(9x2@1)") == "[{Int.max_value()}]x(9x2@1){too_long}"
 }
 
 test "brackets nest to any depth" {
-  expect outcome("1x(".repeat(5000) + "2@1" + ")".repeat(5000)) == "2@1"
+  expect read_back("1x(".repeat(5000) + "2@1" + ")".repeat(5000)) == "2@1"
 }
 
 fn place_of(spot: Spot) -> Where { Where { start: spot.start, end: spot.end } }
@@ -315,17 +315,17 @@ fn expect_all_as_referenced(phrases: [Str]) {
 }
 
 test "an error doesn't ask for what's already there" {
-  expect outcome("2x2x2@1") == "2x2[x]2@1: expected `@` as in `2.4@3`, but found `x`"
-  expect outcome("2x(width 1 2@1)")
+  expect read_back("2x2x2@1") == "2x2[x]2@1: expected `@` as in `2.4@3`, but found `x`"
+  expect read_back("2x(width 1 2@1)")
     == "2x([width] 1 2@1): `width` applies to the whole run, so it goes at the start of the job"
 }
 
 test "a stray word is told what could stand in its place" {
   bay = "expected a bay such as `2.4@3`"
-  expect outcome("m") == "[m]: {bay}, but found `m`"
-  expect outcome("2@1 m") == "2@1 [m]: {bay}, `L`, `R` or `close`, but found `m`"
-  expect outcome("2@1 L m") == "2@1 L [m]: {bay} or `close`, but found `m`"
-  expect outcome("2x(2@1 m)") == "2x(2@1 [m]): {bay}, `L` or `R`, but found `m`"
+  expect read_back("m") == "[m]: {bay}, but found `m`"
+  expect read_back("2@1 m") == "2@1 [m]: {bay}, `L`, `R` or `close`, but found `m`"
+  expect read_back("2@1 L m") == "2@1 L [m]: {bay} or `close`, but found `m`"
+  expect read_back("2x(2@1 m)") == "2x(2@1 [m]): {bay}, `L` or `R`, but found `m`"
 }
 
 // Some ending makes this a job that the reference reads.
@@ -385,14 +385,14 @@ test "so can whatever an error in the stock says it expected" {
 
 test "a number that's left out isn't taken from the next bay" {
   lifts = "expected a whole number of lifts, but found the start of"
-  expect outcome("2.4@ 2@3") == "2.4@ [2]@3: {lifts} a bay"
-  expect outcome("2.4@\n3x1.8@2") == "2.4@\n[3]x1.8@2: {lifts} a repeat"
-  expect outcome("width\n2.4@3")
+  expect read_back("2.4@ 2@3") == "2.4@ [2]@3: {lifts} a bay"
+  expect read_back("2.4@\n3x1.8@2") == "2.4@\n[3]x1.8@2: {lifts} a repeat"
+  expect read_back("width\n2.4@3")
     == "width\n[2.4]@3: expected the width in metres, but found the start of a bay"
 
   // Here the number is no closer to what follows it, so it's what follows that's wrong.
-  expect outcome("2.4 @ 3 x 2").starts_with("2.4 @ 3 [x] 2: expected a bay")
-  expect outcome("2.4@32@3").starts_with("2.4@32[@]3: expected a bay")
+  expect read_back("2.4 @ 3 x 2").starts_with("2.4 @ 3 [x] 2: expected a bay")
+  expect read_back("2.4@32@3").starts_with("2.4@32[@]3: expected a bay")
 }
 
 // Spaces the words as README.md does, with gaps between bays and none inside one.
