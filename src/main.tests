@@ -512,27 +512,23 @@ fn settings(job: Job) -> Text {
   "{sizes} stock ({job.stock.map(length => in_metres(length)).join(" ")})"
 }
 
-// Returns whether the job gets a list.
-fn expect_as_modelled(job: Job) -> Bool {
+// The program gives the model's list, or its error at the same word.
+fn expect_as_modelled(job: Job) {
   run = "{written(job.legs)}{if job.is_closed { " close" } else { "" }}"
   text = "{settings(job)} {run}"
   match model.verdict(job) {
-    :listed(lines) => {
-      expect list_lines(text) == lines
-      true
-    }
+    :listed(lines) => expect list_lines(text) == lines
     :refused(position, message) => {
       var words = run.words().map(word => "{word}")
       words[position] = "[{words[position]}]"
       expect mistake_or_ok(text) == "{settings(job)} {words.join(" ")}: {message}"
-      false
     }
-    :stock_refused(message) => {
+    :stock_refused(message) =>
       expect mistake_or_ok(text) == "{settings(job).replace("stock", "[stock]")} {run}: {message}"
-      false
-    }
   }
 }
+
+fn model_gives_a_list(job: Job) -> Bool { model.verdict(job) is :listed(_) }
 
 // With whole metres a run often meets itself exactly, and with nearly whole ones it just misses.
 type Sizing = whole | nearly_whole | free
@@ -565,7 +561,7 @@ test "any run matches the model" (
   is_closed = each(false, true)
   sizing = each(Sizing.all)
   run = legs + [AnyLeg { ..last, then: if is_closed { last.then } else { :straight } }]
-  _ = expect_as_modelled(Job {
+  expect_as_modelled(Job {
     width: width.under(sizing),
     lift_height,
     legs: run.map(leg => leg.under(sizing)),
@@ -594,7 +590,7 @@ test "any run from any stock matches the model" (
     legs + [AnyLeg { ..last, then: :straight }]
   }
 
-  _ = expect_as_modelled(Job {
+  expect_as_modelled(Job {
     width: width.under(sizing),
     lift_height: lift_height.under(sizing),
     stock,
@@ -626,7 +622,7 @@ test "a run that comes back to its start matches the model" (
   half =
     half_way_round(legs, filler, each(Way.left, Way.right), start).map(leg => leg.under(sizing))
   job = Job { width: width.under(sizing), lift_height, legs: half + half, is_closed: true }
-  _ = expect_as_modelled(job)
+  expect_as_modelled(job)
 
   text = "{settings(job)} 2x({written(half)})"
   match model.verdict(job) {
@@ -653,12 +649,7 @@ test "a run that nearly comes back to its start matches the model" (
   (has_last_return, is_closed) = each((true, true), (false, true), (false, false))
   if not has_last_return { run[run.size - 1].then = :straight }
   sized = run.map(leg => leg.under(sizing))
-  _ = expect_as_modelled(Job {
-    width: width.under(sizing),
-    lift_height: 2000,
-    legs: sized,
-    is_closed,
-  })
+  expect_as_modelled(Job { width: width.under(sizing), lift_height: 2000, legs: sized, is_closed })
 }
 
 test "an error offers an ending exactly if the run, so ended, gets a list" (
@@ -693,7 +684,10 @@ test "every way to turn six bays matches the model" {
     })
 
     is_closed = legs[5].then != :straight
-    has_list = expect_as_modelled(Job { width: 1000, lift_height: 2000, legs, is_closed })
+    job = Job { width: 1000, lift_height: 2000, legs, is_closed }
+    expect_as_modelled(job)
+
+    has_list = model_gives_a_list(job)
     if is_closed and has_list { built += 1 }
     if not is_closed and not has_list { refused += 1 }
   }
@@ -727,7 +721,9 @@ test "every two ranges of five lifts match the model, wherever their bays meet" 
         [Leg { ..before, then: way }, after]
       }
 
-      expect expect_as_modelled(Job { width: 1000, lift_height: 2000, legs, is_closed })
+      job = Job { width: 1000, lift_height: 2000, legs, is_closed }
+      expect model_gives_a_list(job)
+      expect_as_modelled(job)
     }
   }
 }
@@ -735,7 +731,9 @@ test "every two ranges of five lifts match the model, wherever their bays meet" 
 test "every size is listed to the millimetre" {
   for size in 50..=6400 {
     legs = [Leg { length: size, top: 3, then: :straight }]
-    expect expect_as_modelled(Job { width: 6450 - size, lift_height: size, legs, is_closed: false })
+    job = Job { width: 6450 - size, lift_height: size, legs, is_closed: false }
+    expect model_gives_a_list(job)
+    expect_as_modelled(job)
   }
 }
 
