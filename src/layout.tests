@@ -49,7 +49,7 @@ test "a run that passes itself leaves room for the tubes" {
     .ends_with("bay 4 runs into bay 1")
 }
 
-test "the same room is needed whichever way the run faces" {
+test "a run needs the same room to pass itself, whichever way it faces" {
   // Between them, these bring the last bay in from each of the four sides.
   lead = each("", "6@1 L ", "6@1 R ")
   turn = each("L", "R")
@@ -71,7 +71,7 @@ test "a run that goes round twice isn't told to close" {
   expect mistake_or_ok("1@1 7x(R 2@1) R 1@1").ends_with("runs into bay 1")
 }
 
-test "nor is it told to add a last return" {
+test "a closed run that goes round twice isn't told to add a last return" {
   expect mistake_or_ok("7x(2.4@3 L) 2.4@3 close")
     == "7x(2.4@3 L) 2.4@3 [close]: the run doesn't close: it has 7 L and 0 R, and going round takes exactly four more of one"
 }

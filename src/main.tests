@@ -404,7 +404,7 @@ test "a damaged job gets the right list, or an error at the right spot" (changes
   expect_as_referenced(bytes.utf8_lossy())
 }
 
-test "so does a job with any one byte changed, added or left out" {
+test "a job with any one byte changed, added or left out gets the right list or spot" {
   bytes = each(sample_job, stocked_job, open_job).bytes
   for at in 0..bytes.size {
     expect_as_referenced(concat([bytes[..at], bytes[at + 1..]]).utf8_lossy())

@@ -113,7 +113,7 @@ test "each number of a range has the errors of a lone one" {
   expect read_back("2@{wrong}-{wrong}") == "2@[{wrong}]-{wrong}: {message}"
 }
 
-test "other mistakes in a range" {
+test "a range needs exactly two numbers, and goes upward" {
   wanted = "expected a whole number of lifts, but found"
   expect read_back("2.4@-5") == "2.4@[-]5: {wanted} `-`"
   expect read_back("2.4@2-") == "2.4@2-[]: {wanted} the end of the job"
@@ -128,11 +128,6 @@ test "a length that no tube could span" {
   length = each("0", "0.049", "6.401", "24", "2400")
   expect read_back("{length}@1")
     == "[{length}]@1: a bay's length must be from 0.05 m (a tube's thickness) to 6.4 m (the longest tube)"
-}
-
-test "a very long number is told the limits, and not blamed on its decimals" {
-  expect read_back("12345678901234567890@1")
-    == "[12345678901234567890]@1: a bay's length must be from 0.05 m (a tube's thickness) to 6.4 m (the longest tube)"
 }
 
 test "a length that's too large gets the same words, however many digits it has" {
@@ -374,7 +369,7 @@ test "whatever an error says it expected can be written at its spot" {
   expect offers_tried == Set.of(["2.4@3", "@", "x", "(", "L", "R", "close"].map(word => Text(word)))
 }
 
-test "so can whatever an error in the stock says it expected" {
+test "whatever an error in the stock says it expected can be written at its spot" {
   twenty = List.filled_by(20, at => in_metres(1000 + at)).join(" ")
   (start, offers) =
     each(("stock", "("), ("stock (", ""), ("stock (3", ")"), ("stock ({twenty}", ")"))

@@ -22,12 +22,12 @@ test "a standard takes the fewest tubes, even if more would waste less" {
   expect stacked([6400, 3000, 1000], 6401) == [6400, 1000]
 }
 
-test "then the least length, even if that leaves out the longest tube" {
+test "of sets with as few tubes, the least length wins, even without the longest tube" {
   expect stacked([5000, 4000, 1500], 8000) == [4000, 4000]
   expect stacked([5000, 4000, 1500], 12_500) == [5000, 4000, 4000]
 }
 
-test "then the longer longest tube, the longer second, and so on" {
+test "of sets that tie on tubes and length, the longer longest tube wins, and so on down" {
   expect stacked([1000, 2000, 3000, 4000], 9000) == [4000, 4000, 1000]
   expect stacked([2000, 2500, 3000, 4000], 5000) == [3000, 2000]
   expect stacked([3400, 3500, 3600, 3700, 4000], 11_100) == [4000, 3700, 3400]
@@ -49,7 +49,11 @@ test "every stock of a few close lengths is stacked as the model does" {
   }
 }
 
-test "so is any stock, to the millimetre" (first: Millimetres, more: List<Millimetres>, rise: u16) {
+test "any stock is stacked as the model does, to the millimetre" (
+  first: Millimetres,
+  more: List<Millimetres>,
+  rise: u16,
+) {
   lengths = Set.of([Int(first)] + more.first_items(each(3, 19)).map(length => Int(length))).keys()
   most_tubes = if lengths.size > 4 { 3 } else { 12 }
   height = 1 + Int(rise) % (most_tubes * (lengths.max() else panic("there's a first")))

@@ -13,10 +13,6 @@ test "ledgers that no tube can make are blamed on the first such bay along the r
     == "stock (1.5 3) 2.8@2 L 2x[2.801@2] 3@2: this bay's ledgers need a tube of at least 3.001 m, but the longest in stock is 3 m"
 }
 
-test "the longest bay that the notation allows is too long for any stock" {
-  expect mistake_or_ok("stock (6.4) 6.2@1 6.4@1").starts_with("stock (6.4) 6.2@1 [6.4@1]: ")
-}
-
 test "a size that no stock could make is told its limit, whatever is in stock" {
   stock = each("(6.4)", "(3 1.5)")
   size = each("6.201", "6.3", "6.4")
