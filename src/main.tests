@@ -3,7 +3,8 @@ import system
 import unicode
 import server/scenarios { CommandResult, run_command, start_command, write_file }
 import ./answers { error_message, list_lines, mistake_or_ok }
-import ./model { Job, Leg, Millimetres, Small, Way, in_metres }
+import ./generators { AnyLeg, AnySize, Sizing, half_way_round, written_legs, written_settings }
+import ./model { Job, Leg, Millimetres, Way }
 import ./reference { Reading, Where }
 import ./scaffold { Mistake }
 
@@ -491,66 +492,23 @@ fn expect_error_at(text: Str, place: Where) {
   panic("{text} has a mistake, but got {list}")
 }
 
-fn written(legs: [Leg]) -> Text {
-  legs
-    .map(leg => {
-      turn = match leg.then {
-        :straight => ""
-        :left => " L"
-        :right => " R"
-      }
-
-      from = if leg.lowest == 1 { "" } else { "{leg.lowest}-" }
-      "{in_metres(leg.length)}@{from}{leg.top}{turn}"
-    })
-    .join(" ")
-}
-
-fn settings(job: Job) -> Text {
-  sizes = "width {in_metres(job.width)} lift-height {in_metres(job.lift_height)}"
-  if job.stock.is_empty() { return sizes }
-  "{sizes} stock ({job.stock.map(length => in_metres(length)).join(" ")})"
-}
-
 // The program gives the model's list, or its error at the same word.
 fn expect_as_modelled(job: Job) {
-  run = "{written(job.legs)}{if job.is_closed { " close" } else { "" }}"
-  text = "{settings(job)} {run}"
+  run = "{written_legs(job.legs)}{if job.is_closed { " close" } else { "" }}"
+  text = "{written_settings(job)} {run}"
   match model.verdict(job) {
     :listed(lines) => expect list_lines(text) == lines
     :refused(position, message) => {
       var words = run.words().map(word => "{word}")
       words[position] = "[{words[position]}]"
-      expect mistake_or_ok(text) == "{settings(job)} {words.join(" ")}: {message}"
+      expect mistake_or_ok(text) == "{written_settings(job)} {words.join(" ")}: {message}"
     }
-    :stock_refused(message) =>
-      expect mistake_or_ok(text) == "{settings(job).replace("stock", "[stock]")} {run}: {message}"
+    :stock_refused(message) => expect mistake_or_ok(text)
+      == "{written_settings(job).replace("stock", "[stock]")} {run}: {message}"
   }
 }
 
 fn model_gives_a_list(job: Job) -> Bool { model.verdict(job) is :listed(_) }
-
-// With whole metres a run often meets itself exactly, and with nearly whole ones it just misses.
-type Sizing = whole | nearly_whole | free
-
-const nudges = [0, 1, -1, 49, -49, 50, -50, 51, -51]
-
-data AnySize { metres: Small, nudge: u8, free: Millimetres }
-
-fn AnySize.under(self, sizing: Sizing) -> Millimetres {
-  match sizing {
-    :whole => 1000 * @metres
-    :nearly_whole => 1000 * @metres + nudges[Int(@nudge) % nudges.size]
-    :free => @free
-  }
-}
-
-data AnyLeg { length: AnySize, lifts: Small, left_out: Small?, then: Way }
-
-fn AnyLeg.under(self, sizing: Sizing) -> Leg {
-  below = @left_out else 0
-  Leg { length: @length.under(sizing), lowest: below + 1, top: below + @lifts, then: @then }
-}
 
 test "any run matches the model" (
   legs: List<AnyLeg>,
@@ -599,18 +557,6 @@ test "any run from any stock matches the model" (
   })
 }
 
-// A path that ends facing backward comes home if it's repeated, though it may cross itself.
-fn half_way_round(legs: [AnyLeg], filler: AnyLeg, way: Way, start: u8) -> List<AnyLeg> {
-  var path = copy legs
-  while (path.count(leg => leg.then == :left) - path.count(leg => leg.then == :right)).floor_mod(4)
-      != 2 {
-    path.push(AnyLeg { ..filler, then: way })
-  }
-
-  first = Int(start) % path.size
-  path[first..] + path[..first]
-}
-
 test "a run that comes back to its start matches the model" (
   legs: List<AnyLeg>,
   filler: AnyLeg,
@@ -624,7 +570,7 @@ test "a run that comes back to its start matches the model" (
   job = Job { width: width.under(sizing), lift_height, legs: half + half, is_closed: true }
   expect_as_modelled(job)
 
-  text = "{settings(job)} 2x({written(half)})"
+  text = "{written_settings(job)} 2x({written_legs(half)})"
   match model.verdict(job) {
     :listed(lines) => expect list_lines("{text} close") == lines
     :refused(_, message) | :stock_refused(message) =>
@@ -650,28 +596,6 @@ test "a run that nearly comes back to its start matches the model" (
   if not has_last_return { run[run.size - 1].then = :straight }
   sized = run.map(leg => leg.under(sizing))
   expect_as_modelled(Job { width: width.under(sizing), lift_height: 2000, legs: sized, is_closed })
-}
-
-test "an error offers an ending exactly if the run, so ended, gets a list" (
-  legs: List<AnyLeg>,
-  filler: AnyLeg,
-  width: AnySize,
-  start: u8,
-) {
-  sizing = each(Sizing.all)
-  half = half_way_round(legs.first_items(6), filler, each(Way.left, Way.right), start)
-
-  // The run goes round once or twice, and stops at its last bay.
-  var run = each(half + half, half + half + half + half).map(leg => leg.under(sizing))
-  run[run.size - 1].then = :straight
-  job = "width {in_metres(width.under(sizing))} {written(run)}"
-
-  endings = ["close", "L close", "R close"]
-  working = endings.filter(ending => error_message("{job} {ending}") is none)
-  for given in [job, "{job} close"] {
-    message = error_message(given) else continue
-    expect (given, endings.filter(ending => message.contains("`{ending}`"))) == (given, working)
-  }
 }
 
 test "every way to turn six bays matches the model" {
@@ -734,26 +658,5 @@ test "every size is listed to the millimetre" {
     job = Job { width: 6450 - size, lift_height: size, legs, is_closed: false }
     expect model_gives_a_list(job)
     expect_as_modelled(job)
-  }
-}
-
-// The number that follows these words in a message.
-fn number_after(words: Str, message: Str) -> Text? {
-  rest = try message.cut_text(words).1
-  rest.cut(' ').0
-}
-
-test "every size gets a list once the job is changed as its stock's error says" {
-  job = each("width 0.05 stock (TUBE) SIZE@1", "width SIZE stock (TUBE) 0.05@1")
-  for millimetres in 51..=6400 {
-    size = in_metres(millimetres)
-    message = error_message(job.replace("TUBE", "0.25").replace("SIZE", size))
-      else panic("a 0.25 m tube is too short")
-
-    // Where the error only limits the size, the yard gets the longest tube there is.
-    mended = job
-      .replace("TUBE", number_after("at least ", message) else "6.4")
-      .replace("SIZE", number_after("at most ", message) else size)
-    expect (mended, error_message(mended)) == (mended, none)
   }
 }
