@@ -1,3 +1,4 @@
+import ./main { parts_list_for }
 import ./notation
 
 test "parts are grouped by size, largest first" {
@@ -13,6 +14,86 @@ test "parts are grouped by size, largest first" {
      32  transom   1 m
 
     Total: 8 standards, 44 ledgers, 32 transoms
+
+    """
+}
+
+test "equal tubes in a standard are written together" {
+  job = "width 0.8 STOCK(1 2 3 4) lift-height 1.5 1.8@6 R 1.801@4 0.8@1"
+  expect parts_list_for(job) == """
+    Open run of 3 bays and 1 return, 0.8 m wide, in 1.5 m lifts
+
+    Qty  Part      Size            Each from
+      6  standard  9 m (6 lifts)   2x4 + 1
+      2  standard  6 m (4 lifts)   4 + 2
+      2  standard  1.5 m (1 lift)  2
+      8  ledger    1.801 m         3
+     12  ledger    1.8 m           2
+     14  ledger    0.8 m           1
+     23  transom   0.8 m           1
+
+    Total: 10 standards, 34 ledgers, 23 transoms
+
+    Qty  Load
+     14  tube 4 m
+      8  tube 3 m
+     16  tube 2 m
+     43  tube 1 m
+     10  base plate
+     14  sleeve
+    114  coupler
+
+    Weight: 820 kg
+    Not included: boards, braces, guardrails and ties
+
+    """
+}
+
+test "a load with no joints has no row of sleeves" {
+  job = "stock (6.4 1.5 3)\n2x2.8@3  # one tube to each standard\n"
+  expect parts_list_for(job) == """
+    Open run of 2 bays and 0 returns, 1.2 m wide, in 2 m lifts
+
+    Qty  Part      Size           Each from
+      6  standard  6 m (3 lifts)  6.4
+     12  ledger    2.8 m          3
+      9  transom   1.2 m          1.5
+
+    Total: 6 standards, 12 ledgers, 9 transoms
+
+    Qty  Load
+      6  tube 6.4 m
+     12  tube 3 m
+      9  tube 1.5 m
+      6  base plate
+     42  coupler
+
+    Weight: 435 kg
+    Not included: boards, braces, guardrails and ties
+
+    """
+}
+
+test "the weight is followed by what it leaves out" {
+  expect parts_list_for("stock (6.4 3 1.5) 4x2.4@3") == """
+    Open run of 4 bays and 0 returns, 1.2 m wide, in 2 m lifts
+
+    Qty  Part      Size           Each from
+     10  standard  6 m (3 lifts)  6.4
+     24  ledger    2.4 m          3
+     15  transom   1.2 m          1.5
+
+    Total: 10 standards, 24 ledgers, 15 transoms
+
+    Qty  Load
+     10  tube 6.4 m
+     24  tube 3 m
+     15  tube 1.5 m
+     10  base plate
+     78  coupler
+
+    Weight: 786 kg
+    Not included: boards, braces, guardrails and ties
 
     """
 }

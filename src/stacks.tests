@@ -1,3 +1,4 @@
+import ./main { parts_list_for }
 import ./model { Millimetres }
 import ./scaffold { Spot }
 
@@ -25,6 +26,33 @@ test "a standard takes the fewest tubes, even if more would waste less" {
 test "of sets with as few tubes, the least length wins, even without the longest tube" {
   expect stacked([5000, 4000, 1500], 8000) == [4000, 4000]
   expect stacked([5000, 4000, 1500], 12_500) == [5000, 4000, 4000]
+}
+
+test "a standard can leave out the longest tubes to waste less" {
+  job = "lift-height 2.5 stock (5 4 1.5) 1.3@5 1.3@7"
+  expect parts_list_for(job) == """
+    Open run of 2 bays and 0 returns, 1.2 m wide, in 2.5 m lifts
+
+    Qty  Part      Size              Each from
+      4  standard  17.5 m (7 lifts)  2x5 + 2x4
+      2  standard  12.5 m (5 lifts)  5 + 2x4
+     24  ledger    1.3 m             1.5
+     19  transom   1.2 m             1.5
+
+    Total: 6 standards, 24 ledgers, 19 transoms
+
+    Qty  Load
+     10  tube 5 m
+     12  tube 4 m
+     43  tube 1.5 m
+      6  base plate
+     16  sleeve
+     86  coupler
+
+    Weight: 823 kg
+    Not included: boards, braces, guardrails and ties
+
+    """
 }
 
 test "of sets that tie on tubes and length, the longer longest tube wins, and so on down" {

@@ -13,6 +13,14 @@ test "ledgers that no tube can make are blamed on the first such bay along the r
     == "stock (1.5 3) 2.8@2 L 2x[2.801@2] 3@2: this bay's ledgers need a tube of at least 3.001 m, but the longest in stock is 3 m"
 }
 
+test "a stock that's too short is reported after every other kind of mistake" {
+  stock = each("stock (1)", "stock (1.5)")
+  expect mistake_or_ok("{stock} 2@1 2@0").starts_with("{stock} 2@1 2@[0]: ")
+  expect mistake_or_ok("{stock} 2@1 L").starts_with("{stock} 2@1 [L]: ")
+  expect mistake_or_ok("{stock} 2@1 close").starts_with("{stock} 2@1 [close]: ")
+  expect mistake_or_ok("{stock} 6@1 L 2@1 L 2@1 L 6@1").ends_with("[6@1]: bay 4 runs into bay 1")
+}
+
 test "a size that no stock could make is told its limit, whatever is in stock" {
   stock = each("(6.4)", "(3 1.5)")
   size = each("6.201", "6.3", "6.4")
