@@ -43,6 +43,13 @@ test "a run can't cross itself" {
   expect mistake_or_ok("8x(2@1 L) close").ends_with("runs into bay 1")
 }
 
+test "nothing can pass under an open bay" {
+  expect mistake_or_ok("6@3-5 L 2@1 L 2@1 L 6@1")
+    == "6@3-5 L 2@1 L 2@1 L [6@1]: bay 4 runs into bay 1"
+  expect mistake_or_ok("6@1 L 2@1 L 2@1 L 6@3-5")
+    == "6@1 L 2@1 L 2@1 L [6@3-5]: bay 4 runs into bay 1"
+}
+
 test "a run that passes itself leaves room for the tubes" {
   expect mistake_or_ok("6@1 L 2@1 L 2@1 L 1.95@1") == "ok"
   expect mistake_or_ok("6@1 L 2@1 L 2@1 L {each("1.951", "2")}@1")

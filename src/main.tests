@@ -1,7 +1,7 @@
-// These tests run the real main on a simulated machine.
+// Tests the command on a simulated machine: where a job comes from, where its answer goes, and the
+// exit code. A rule about scaffolds is tested beside the module that has it.
 import system
 import server/scenarios { CommandResult, run_command, start_command, write_file }
-import ./answers { mistake_or_ok }
 
 fn with_tool(scene: fn()) {
   scenarios.run(
@@ -60,69 +60,6 @@ test "a job that the stock can't build gets an error and nothing to load from" w
   })
 }
 
-test "an open bay has no ledgers or transoms below its lowest lift" {
-  job = "2.4@3-5"
-  expect parts_list_for(job) == """
-    Open run of 1 bay and 0 returns, 1.2 m wide, in 2 m lifts
-
-    Qty  Part      Size
-      4  standard  10 m (5 lifts)
-      6  ledger    2.4 m
-      6  transom   1.2 m
-
-    Total: 4 standards, 6 ledgers, 6 transoms
-
-    """
-}
-
-test "open bays can be repeated" {
-  job = "3x2.4@2-4  # over the shop front\n"
-  expect parts_list_for(job) == """
-    Open run of 3 bays and 0 returns, 1.2 m wide, in 2 m lifts
-
-    Qty  Part      Size
-      8  standard  8 m (4 lifts)
-     18  ledger    2.4 m
-     12  transom   1.2 m
-
-    Total: 8 standards, 18 ledgers, 12 transoms
-
-    """
-}
-
-test "a range from lift 1 is an ordinary bay" {
-  job = "3x2.4@1-3 L 2x1.8@1-2"
-  expect parts_list_for(job) == """
-    Open run of 5 bays and 1 return, 1.2 m wide, in 2 m lifts
-
-    Qty  Part      Size
-     10  standard  6 m (3 lifts)
-      4  standard  4 m (2 lifts)
-     18  ledger    2.4 m
-      8  ledger    1.8 m
-      6  ledger    1.2 m
-     19  transom   1.2 m
-
-    Total: 14 standards, 32 ledgers, 19 transoms
-
-    """
-}
-
-test "a range can be a single lift" {
-  job = "lift-height 1.5\n2x(3 @ 4 - 4)\n"
-  expect parts_list_for(job) == """
-    Open run of 2 bays and 0 returns, 1.2 m wide, in 1.5 m lifts
-
-    Qty  Part      Size
-      6  standard  6 m (4 lifts)
-      4  ledger    3 m
-      3  transom   1.2 m
-
-    Total: 6 standards, 4 ledgers, 3 transoms
-
-    """
-}
-
 test "a wrong range gets an error and no list" with scenarios {
   with_tool(() => {
     for (job, place) in [("2.4@2 3@4-3", "1:9"), ("2.4@0-3", "1:5"), ("2.4@2- 2@3", "1:8")] {
@@ -131,13 +68,6 @@ test "a wrong range gets an error and no list" with scenarios {
       expect result.stderr.starts_with("<job>:{place}: error: ")
     }
   })
-}
-
-test "nothing can pass under an open bay" {
-  expect mistake_or_ok("6@3-5 L 2@1 L 2@1 L 6@1")
-    == "6@3-5 L 2@1 L 2@1 L [6@1]: bay 4 runs into bay 1"
-  expect mistake_or_ok("6@1 L 2@1 L 2@1 L 6@3-5")
-    == "6@1 L 2@1 L 2@1 L [6@3-5]: bay 4 runs into bay 1"
 }
 
 test "bytes that aren't UTF-8 are only allowed in a comment" with scenarios {

@@ -1,3 +1,4 @@
+import ./main { parts_list_for }
 import ./scaffold { Lift, Return, Span, Spot }
 
 const spot = Spot { start: 0, end: 0 }
@@ -45,6 +46,69 @@ test "the last bay of a closed run shares with the first" {
 test "an open bay has its whole standards, and ledgers and transoms only at its own lifts" {
   expect count(open_run([bay(2.4, 5, lowest: 3)])) == parts([(5, 4)], [(2.4, 6)], 6)
   expect count(open_run([bay(2.4, 4, lowest: 4)])) == parts([(4, 4)], [(2.4, 2)], 2)
+}
+
+test "an open bay has no ledgers or transoms below its lowest lift" {
+  job = "2.4@3-5"
+  expect parts_list_for(job) == """
+    Open run of 1 bay and 0 returns, 1.2 m wide, in 2 m lifts
+
+    Qty  Part      Size
+      4  standard  10 m (5 lifts)
+      6  ledger    2.4 m
+      6  transom   1.2 m
+
+    Total: 4 standards, 6 ledgers, 6 transoms
+
+    """
+}
+
+test "open bays can be repeated" {
+  job = "3x2.4@2-4  # over the shop front\n"
+  expect parts_list_for(job) == """
+    Open run of 3 bays and 0 returns, 1.2 m wide, in 2 m lifts
+
+    Qty  Part      Size
+      8  standard  8 m (4 lifts)
+     18  ledger    2.4 m
+     12  transom   1.2 m
+
+    Total: 8 standards, 18 ledgers, 12 transoms
+
+    """
+}
+
+test "a range from lift 1 is an ordinary bay" {
+  job = "3x2.4@1-3 L 2x1.8@1-2"
+  expect parts_list_for(job) == """
+    Open run of 5 bays and 1 return, 1.2 m wide, in 2 m lifts
+
+    Qty  Part      Size
+     10  standard  6 m (3 lifts)
+      4  standard  4 m (2 lifts)
+     18  ledger    2.4 m
+      8  ledger    1.8 m
+      6  ledger    1.2 m
+     19  transom   1.2 m
+
+    Total: 14 standards, 32 ledgers, 19 transoms
+
+    """
+}
+
+test "a range can be a single lift" {
+  job = "lift-height 1.5\n2x(3 @ 4 - 4)\n"
+  expect parts_list_for(job) == """
+    Open run of 2 bays and 0 returns, 1.2 m wide, in 1.5 m lifts
+
+    Qty  Part      Size
+      6  standard  6 m (4 lifts)
+      4  ledger    3 m
+      3  transom   1.2 m
+
+    Total: 6 standards, 4 ledgers, 3 transoms
+
+    """
 }
 
 test "a joint has a transom at each lift that either bay has, and none at the lifts between" {
