@@ -35,6 +35,54 @@ test "a job comes from a file, an argument or standard input" with scenarios {
   })
 }
 
+test "`-` reads standard input, even with a byte-order mark and CR LF" with scenarios {
+  stdout = """
+    Open run of 2 bays and 0 returns, 1.2 m wide, in 2 m lifts
+
+    Qty  Part      Size
+      4  standard  10 m (5 lifts)
+      2  standard  4 m (2 lifts)
+      8  ledger    2.4 m
+      8  transom   1.2 m
+
+    Total: 6 standards, 8 ledgers, 8 transoms
+
+    """
+  with_tool(() => {
+    expect run_command("-", input: "\u{feff}2.4@2 2.4@4-5\r\n") == CommandResult { stdout }
+  })
+}
+
+test "`--job` takes a job as `-e` does" with scenarios {
+  stdout = """
+    Open run of 2 bays and 1 return, 1.2 m wide, in 2 m lifts
+
+    Qty  Part      Size            Each from
+      6  standard  10 m (5 lifts)  2x6.4
+      2  standard  4 m (2 lifts)   6.4
+      8  ledger    2.4 m           3
+     10  ledger    1.2 m           1.5
+     14  transom   1.2 m           1.5
+
+    Total: 8 standards, 18 ledgers, 14 transoms
+
+    Qty  Load
+     14  tube 6.4 m
+      8  tube 3 m
+     24  tube 1.5 m
+      8  base plate
+      6  sleeve
+     64  coupler
+
+    Weight: 737 kg
+    Not included: boards, braces, guardrails and ties
+
+    """
+  with_tool(() => {
+    expect run_command("--job 'stock (6.4 3 1.5) 2.4@3-5 R 2.4@2-2'") == CommandResult { stdout }
+  })
+}
+
 test "a mistake gets an error and no list" with scenarios {
   with_tool(() => {
     stderr = "slip:2:7: error: the number of lifts must be at least 1\n  L 2.4@0\n        ^\n"
@@ -43,6 +91,37 @@ test "a mistake gets an error and no list" with scenarios {
     crossed = run_command("", input: "6@1 L 2@1 L 2@1 L 6@1")
     expect crossed.exit_code == 1 and crossed.stdout == ""
     expect crossed.stderr.starts_with("<stdin>:1:19: error: bay 4 runs into bay 1\n")
+  })
+}
+
+test "an error begins with the job's source, and the line and column" with scenarios {
+  with_tool(() => {
+    write_file("job.txt", "# the shed\r\n2@1 L 2@1 L\r\n2.5@1 L 3@1 L   close\r\n")
+    stderr = """
+      job.txt:3:17: error: the run doesn't close: it ends 0.5 m behind and 1 m right of its start, as you face along the first bay
+        2.5@1 L 3@1 L   close
+                        ^^^^^
+
+      """
+    expect run_command("job.txt") == CommandResult { exit_code: 1, stderr }
+
+    for (result, first_line) in [
+      (
+        run_command("-e '6@1 L 2@1 L 2@1 L 1@1 R 1@1'"),
+        "<job>:1:23: error: the return after bay 4 runs into bay 1",
+      ),
+      (
+        run_command("-e '1@1 2x(L 2@1 R) 1@1'"),
+        "<job>:1:8: error: two returns need a bay between them",
+      ),
+      (
+        run_command("", input: "100000x2@1 L 2@1\n"),
+        "<stdin>:1:12: error: this takes the run past 100,000 bays and returns",
+      ),
+    ] {
+      expect result.exit_code == 1 and result.stdout == ""
+      expect result.stderr.lines()[0] == first_line
+    }
   })
 }
 
@@ -105,6 +184,15 @@ test "a wrong command line or a missing file exits with 2" with scenarios {
       result = run_command(arguments)
       expect result.exit_code == 2 and result.stdout == ""
     }
+  })
+}
+
+test "a file and `-e` together are told to choose one" with scenarios {
+  with_tool(() => {
+    write_file("job.txt", "2.4@3\n")
+    result = run_command("job.txt -e 2@1")
+    expect result.exit_code == 2 and result.stdout == ""
+    expect result.stderr.contains("give a FILE or -e, not both")
   })
 }
 

@@ -129,3 +129,19 @@ test "a run that closes partway along a wall has transoms there for its first ba
   run = closed_run([turning(1, 4, lowest: 3)] + List.filled(3, turning(2, 1)) + [bay(1, 1)])
   expect count(run).transoms == 2 * 4 + 3 * 2 + 3
 }
+
+test "an open bay can be where the run closes" {
+  expect parts_list_for("width 1 1@3-4 L 3x(2@1 L) 1@1 close") == """
+    Closed run of 5 bays and 4 returns, 1 m wide, in 2 m lifts
+
+    Qty  Part      Size
+      6  standard  8 m (4 lifts)
+     12  standard  2 m (1 lift)
+      6  ledger    2 m
+     20  ledger    1 m
+     17  transom   1 m
+
+    Total: 18 standards, 26 ledgers, 17 transoms
+
+    """
+}
