@@ -18,18 +18,28 @@ pub fn check(run: Run) {
   }
 
   plan = lay_out(run)
-  proof no_clash_is_no_collision(plan, run)
-  if run.close is some(spot) and plan.last_frame != first_frame {
-    fail Mistake { spot, message: "the run doesn't close: {why_not_closed(run, plan.last_frame)}" }
-  }
-
-  if plan.find_clash() is some((earlier, later)) {
-    proof first_clash_is_first_collision(plan, run, earlier, later)
-    var message = "{plan.sections[later].name()} runs into {plan.sections[earlier].name()}"
-    if not run.is_closed() and closing_words(run, plan.last_frame) is some(words) {
-      message += "; if the run joins its start, end it with `{words}`"
+  fault = find_fault(run, plan) else return
+  match fault {
+    :not_closed(spot) => fail Mistake { spot, message: not_closed_message(run, plan) }
+    :clash(earlier, later) => {
+      proof first_clash_is_first_collision(plan, run, earlier, later)
+      message = clash_message(run, plan, earlier, later)
+      fail Mistake { spot: plan.sections[later].spot, message }
     }
-
-    fail Mistake { spot: plan.sections[later].spot, message }
   }
+}
+
+type Fault =
+  | not_closed(close: Spot)
+  | clash(earlier: Size, later: Size)  // Their positions among the plan's sections.
+
+// The one test of a layout, both for the job as it's written and for an ending that's offered.
+fn find_fault(run: Run, plan: Plan) -> Fault? {
+  proved require plan.shows(run)
+  claim (result is none) == ground.can_be_built(run)
+
+  proof no_clash_is_no_collision(plan, run)
+  if run.close is some(spot) and plan.last_frame != first_frame { return :not_closed(spot) }
+  (earlier, later) = try plan.find_clash()
+  :clash(earlier, later)
 }

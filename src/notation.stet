@@ -87,9 +87,7 @@ fn read_stock_lengths(edit input: Tokens) -> List<Span> {
   lengths
 }
 
-fn turn_of(token: Token) -> Turn? {
-  if token.reads("L") { :left } else if token.reads("R") { :right } else { none }
-}
+fn turn_of(token: Token) -> Turn? { Turn.all.first_where(turn => token.reads(turn.letter)) }
 
 // A repeat whose `)` hasn't come yet.
 data Group { count: Token, times: Int, bracket: Token, first_step: Size }

@@ -29,7 +29,11 @@ pub data Spot { start: Size, end: Size }
 // Why a job gets no parts list.
 pub data Mistake { spot: Spot, message: Text }
 
-pub type Turn = left | right
+// The letter is both what the notation reads and what an error offers.
+pub table Turn | letter: Str {
+  left         | "L"
+  right        | "R"
+}
 
 // A square corner bay, as long as the scaffold is wide.
 pub data Return { turn: Turn, spot: Spot }

@@ -60,10 +60,6 @@ fn Frame.footprint(self, length: Metres, width: Metres) -> Footprint {
 // A bay, or the corner bay after it.
 data Section { footprint: Footprint, is_corner: Bool, bay_number: Int, spot: Spot }
 
-fn Section.name(self) -> Text {
-  if @is_corner { "the return after bay {@bay_number}" } else { "bay {@bay_number}" }
-}
-
 data Plan { sections: List<Section>, last_frame: Frame, is_closed: Bool }
 
 fn lay_out(run: Run) -> Plan {
