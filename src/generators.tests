@@ -16,11 +16,11 @@ pub fn AnySize.under(self, sizing: Sizing) -> Millimetres {
   }
 }
 
-pub data AnyLeg { length: AnySize, lifts: Small, left_out: Small?, then: Way }
+pub data AnyLeg { length: AnySize, lift_count: Small, left_out: Small?, then: Way }
 
 pub fn AnyLeg.under(self, sizing: Sizing) -> Leg {
   below = @left_out else 0
-  Leg { length: @length.under(sizing), lowest: below + 1, top: below + @lifts, then: @then }
+  Leg { length: @length.under(sizing), lowest: below + 1, top: below + @lift_count, then: @then }
 }
 
 // A path that ends facing backward comes home if it's repeated, though it may cross itself.

@@ -192,14 +192,14 @@ pub proof fn neighbours_only_touch(run: Run, a: Section, b: Section) {
   prove b.is_corner or near_end(run, b.bay) == near_end(run, a.bay + 1)
 }
 
-pub spec fn bay_lifts(run: Run, bay: Int) -> Int {
+pub spec fn top_lift_of_bay(run: Run, bay: Int) -> Int {
   if run.bays.get(bay) is some(found) { found.lifts.top } else { 0 }
 }
 
 // A corner bay is as tall as the taller bay beside it.
-pub spec fn lifts(run: Run, section: Section) -> Int {
-  own = bay_lifts(run, section.bay)
-  if section.is_corner { max(own, bay_lifts(run, bay_after(run, section.bay))) } else { own }
+pub spec fn top_lift(run: Run, section: Section) -> Int {
+  own = top_lift_of_bay(run, section.bay)
+  if section.is_corner { max(own, top_lift_of_bay(run, bay_after(run, section.bay))) } else { own }
 }
 
 // An open bay lacks its lowest lifts, but a corner bay never does.
@@ -212,7 +212,7 @@ pub spec fn lowest_lift(run: Run, section: Section) -> Int {
 }
 
 pub spec fn has_lift(run: Run, section: Section, lift: Int) -> Bool {
-  has_section(run, section) and lowest_lift(run, section) <= lift <= lifts(run, section)
+  has_section(run, section) and lowest_lift(run, section) <= lift <= top_lift(run, section)
 }
 
 // The standard at this place is one of the section's four.
@@ -220,13 +220,13 @@ pub spec fn carries(run: Run, place: Place, section: Section) -> Bool {
   has_section(run, section) and rectangle(run, section).stands_on(place)
 }
 
-// The tallest section that the standard at this place carries has this many lifts.
-pub spec fn needs_height(run: Run, place: Place, height: Int) -> Bool {
+// The tallest section that the standard at this place carries has this top lift.
+pub spec fn must_reach(run: Run, place: Place, top: Int) -> Bool {
   (any section: Section {
-    carries(run, place, section) and lifts(run, section) == height
+    carries(run, place, section) and top_lift(run, section) == top
   })
     and every section: Section {
-      if carries(run, place, section) { lifts(run, section) <= height }
+      if carries(run, place, section) { top_lift(run, section) <= top }
     }
 }
 

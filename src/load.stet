@@ -15,14 +15,14 @@ pub fn add_up(counted: Parts, take makeup: Makeup) -> Load {
   spec standards = counted.standards.entry_list()
   spec ledgers = counted.ledgers.entry_list()
   var tubes = Tubes(), sleeves = 0
-  for lifts, quantity in counted.standards {
+  for top, quantity in counted.standards {
     invariant sleeves + sleeves_in(_rest.entry_list(), makeup) == sleeves_in(standards, makeup)
     invariant every size: Metres {
       (tubes.get(size) else 0) + in_standards(_rest.entry_list(), makeup, size)
         == in_standards(standards, makeup, size)
     }
 
-    stack = makeup.stack(lifts)
+    stack = makeup.stack(top)
     add_stacks(edit tubes, stack, quantity)
     sleeves += quantity * (stack.values().sum() - 1)
   }

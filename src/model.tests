@@ -191,10 +191,10 @@ fn list(job: Job, site: Site) -> List<Text> {
 
   each_from = if job.stock.is_empty() { "" } else { " Each from" }
   var lines: List<Text> = [heading(job), "", "Qty Part Size{each_from}"]
-  for (lifts, quantity) in tally(standards) {
-    height = in_metres(lifts * job.lift_height)
-    tubes = last_cell(standard_tubes(job, lifts))
-    lines.push("{quantity} standard {height} m ({counted(lifts, "lift")}){tubes}")
+  for (top, quantity) in tally(standards) {
+    height = in_metres(top * job.lift_height)
+    tubes = last_cell(standard_tubes(job, top))
+    lines.push("{quantity} standard {height} m ({counted(top, "lift")}){tubes}")
   }
 
   for (part, sizes) in [("ledger", ledgers), ("transom", transoms)] {
@@ -212,8 +212,8 @@ fn list(job: Job, site: Site) -> List<Text> {
 // Puts each piece on the truck in turn.
 fn load(job: Job, standards: [Int], horizontals: [Int]) -> List<Text> {
   var tubes = List<Int>(), fittings = List<Text>()
-  for lifts in standards {
-    for index, length in standard_tubes(job, lifts) {
+  for top in standards {
+    for index, length in standard_tubes(job, top) {
       tubes.push(length)
       fittings.push(if index == 0 { "base plate" } else { "sleeve" })
     }
@@ -235,8 +235,8 @@ fn load(job: Job, standards: [Int], horizontals: [Int]) -> List<Text> {
   lines + ["", weight, "Not included: boards, braces, guardrails and ties"]
 }
 
-fn standard_tubes(job: Job, lifts: Int) -> List<Int> {
-  if job.stock.is_empty() { [] } else { stack(job.stock, lifts * job.lift_height) }
+fn standard_tubes(job: Job, top: Int) -> List<Int> {
+  if job.stock.is_empty() { [] } else { stack(job.stock, top * job.lift_height) }
 }
 
 // With the space before it, or nothing for no tubes.

@@ -4,7 +4,7 @@
 //     setting = ("width" | "lift-height") metres | "stock" "(" metres+ ")"
 //     step    = bay | "L" | "R" | count "x" bay | count "x" "(" step+ ")"
 //     bay     = metres "@" (lift "-")? lift
-import ./scaffold { Bay, Lift, Lifts, Metres, Mistake, Return, Run, Span, Spot, Stock, Turn }
+import ./scaffold { Bay, Lift, LiftRange, Metres, Mistake, Return, Run, Span, Spot, Stock, Turn }
 import ./tokens { Token, Tokens }
 
 const default_width: Span = 1.2
@@ -193,9 +193,9 @@ fn read_bay(first: Token, edit input: Tokens, is_repeated: Bool) -> Bay {
 }
 
 // Reads the `5` or the `3-5` after a bay's `@`, and gives its last token too.
-fn read_lifts(sign: Token, edit input: Tokens) -> (Lifts, Token) {
+fn read_lifts(sign: Token, edit input: Tokens) -> (LiftRange, Token) {
   (lift, first) = lift_after(sign, edit input)
-  if not input.next.reads("-") { return (Lifts { lowest: 1, top: lift }, first) }
+  if not input.next.reads("-") { return (LiftRange { lowest: 1, top: lift }, first) }
 
   dash = input.advance()
   (top, last) = lift_after(dash, edit input)
@@ -203,7 +203,7 @@ fn read_lifts(sign: Token, edit input: Tokens) -> (Lifts, Token) {
     fail first.mistake("a range of lifts goes upward, as in `{top}-{lift}`")
   }
 
-  (Lifts { lowest: lift, top }, last)
+  (LiftRange { lowest: lift, top }, last)
 }
 
 fn lift_after(before: Token, edit input: Tokens) -> (Lift, Token) {

@@ -239,7 +239,7 @@ fn words_for(pieces: [Piece]) -> List<Text> {
   var words: List<Text> = ["2", "@", "1"], depth = 0, may_turn = true
   for piece in pieces.first_items(30) {
     match piece {
-      :bay(length, lifts) => words.extend([in_metres(length), "@", "{lifts}"])
+      :bay(length, top) => words.extend([in_metres(length), "@", "{top}"])
       :bays(times, length) => words.extend(["{times}", "x", in_metres(length), "@", "2"])
       :ranged_bay(times, lowest, count) => {
         if times is some(number) { words.extend(["{number}", "x"]) }

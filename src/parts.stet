@@ -3,10 +3,10 @@
 part proofs/parts
 
 import ./ground
-import ./scaffold { Bay, Lifts, Metres, Run }
+import ./scaffold { Bay, LiftRange, Metres, Run }
 
 pub data Parts {
-  standards: Map<Int, Int> = Map(),   // By their height in lifts.
+  standards: Map<Int, Int> = Map(),   // By their top lift.
   ledgers: Map<Metres, Int> = Map(),  // By their length.
   transoms: Int = 0,                  // All are as long as the scaffold is wide.
 }
@@ -22,19 +22,19 @@ pub fn count(run: Run) -> Parts {
 }
 
 // The lifts of the bay that follows this one, unless the run ends here.
-fn next_lifts(run: Run, index: Size) -> Lifts? {
+fn next_range(run: Run, index: Size) -> LiftRange? {
   require index < run.bays.size
 
   if index + 1 < run.bays.size { return run.bays[index + 1].lifts }
   if run.is_closed() { run.bays[0].lifts } else { none }
 }
 
-// The height of what stands at a bay's far end: a plain joint, a corner bay or the end of the run.
-fn height_after(run: Run, index: Size) -> Int {
+// The top lift of what stands at a bay's far end: a plain joint, a corner bay or the run's end.
+fn top_lift_after(run: Run, index: Size) -> Int {
   require index < run.bays.size
 
   own = run.bays[index].lifts
-  next = next_lifts(run, index) else return own.top
+  next = next_range(run, index) else return own.top
   max(own.top, next.top)
 }
 
@@ -43,10 +43,10 @@ fn height_after(run: Run, index: Size) -> Int {
 fn transoms_after(run: Run, index: Size) -> Int {
   require index < run.bays.size
 
-  if run.bays[index].corner is not none { return 2 * height_after(run, index) }
+  if run.bays[index].corner is not none { return 2 * top_lift_after(run, index) }
 
   own = run.bays[index].lifts
-  next = next_lifts(run, index) else return own.count()
+  next = next_range(run, index) else return own.count()
   in_both = max(0, min(own.top, next.top) - max(own.lowest, next.lowest) + 1)
   own.count() + next.count() - in_both
 }
@@ -64,15 +64,15 @@ fn count_standards(run: Run) -> Map<Int, Int> {
   claim result.values().sum() == 4 * sections - 2 * meetings
 
   // Each standard is as tall as the tallest bay or corner bay that stands on it.
-  claim every height: Int {
-    if ground.can_be_built(run) { (result.get(height) else 0) == standards_needed(run, height) }
+  claim every top: Int {
+    if ground.can_be_built(run) { (result.get(top) else 0) == standards_needed(run, top) }
   } by {
-    joints_are_the_standards(run, run.bays.size, height)
+    joints_are_the_standards(run, run.bays.size, top)
   }
 
   // Joint by joint, that comes to this.
-  claim every height: Int {
-    (result.get(height) else 0) == standards_of_height(run, run.bays.size, height)
+  claim every top: Int {
+    (result.get(top) else 0) == standards_at_joints(run, run.bays.size, top)
   }
 
   var standards = Map<Int, Int>()
@@ -81,11 +81,11 @@ fn count_standards(run: Run) -> Map<Int, Int> {
     invariant standards.values().sum()
       == (if run.close is none { 2 } else { 0 })
         + 2 * (index + run.bays[..index].count(done => done.corner is not none))
-    invariant every height: Int {
-      (standards.get(height) else 0) == standards_of_height(run, index, height)
+    invariant every top: Int {
+      (standards.get(top) else 0) == standards_at_joints(run, index, top)
     }
 
-    standards.get_or_insert(height_after(run, index), 0) += 2 * frames_after(bay)
+    standards.get_or_insert(top_lift_after(run, index), 0) += 2 * frames_after(bay)
   }
 
   standards
@@ -105,7 +105,7 @@ fn count_ledgers(run: Run) -> Map<Metres, Int> {
 
     ledgers.get_or_insert(bay.length, 0) += 2 * bay.lifts.count()
     if bay.corner is not none {
-      ledgers.get_or_insert(run.width, 0) += 2 * height_after(run, index)
+      ledgers.get_or_insert(run.width, 0) += 2 * top_lift_after(run, index)
     }
   }
 
@@ -123,8 +123,8 @@ fn count_transoms(run: Run) -> Int {
     // The transoms at the near end of the next bay are already counted.
     invariant transoms
       == range_list(0, index).sum(at => transoms_apart(run, at) - transoms_shared(run, at))
-        + lifts_in(run, bay_at(run, index))
-        - lifts_in(run, bay_at(run, run.bays.size))
+        + lift_count(run, bay_at(run, index))
+        - lift_count(run, bay_at(run, run.bays.size))
 
     transoms += transoms_after(run, index)
   }
@@ -136,9 +136,7 @@ fn count_transoms(run: Run) -> Int {
 
 pub spec fn Parts.are_exact_for(self, run: Run) -> Bool {
   bays = run.bays.size
-  (every height: Int {
-    (@standards.get(height) else 0) == standards_needed(run, height)
-  })
+  (every top: Int { (@standards.get(top) else 0) == standards_needed(run, top) })
     and (every length: Metres {
       (@ledgers.get(length) else 0) == ledgers_of_length(run, bays, length)
     })
@@ -146,8 +144,8 @@ pub spec fn Parts.are_exact_for(self, run: Run) -> Bool {
       == range_list(0, bays).sum(at => transoms_apart(run, at) - transoms_shared(run, at))
 }
 
-spec fn standards_needed(run: Run, height: Int) -> Int {
-  ground.standards(run).count(place => ground.needs_height(run, place, height))
+spec fn standards_needed(run: Run, top: Int) -> Int {
+  ground.standards(run).count(place => ground.must_reach(run, place, top))
 }
 
 // One past the last bay is the first again if the run is closed, and otherwise bare ground.
@@ -161,10 +159,10 @@ spec fn corner_after(index: Int) -> ground.Section {
   ground.Section { bay: index, is_corner: true }
 }
 
-spec fn height_of(run: Run, index: Int) -> Int { ground.lifts(run, bay_at(run, index)) }
+spec fn top_lift_at(run: Run, index: Int) -> Int { ground.top_lift(run, bay_at(run, index)) }
 
-spec fn taller_of_pair(run: Run, index: Int) -> Int {
-  max(height_of(run, index), height_of(run, index + 1))
+spec fn top_lift_of_pair(run: Run, index: Int) -> Int {
+  max(top_lift_at(run, index), top_lift_at(run, index + 1))
 }
 
 spec fn turns_after(run: Run, index: Int) -> Bool {
@@ -172,42 +170,44 @@ spec fn turns_after(run: Run, index: Int) -> Bool {
 }
 
 // These two go through the lifts one by one.
-spec fn lifts_in(run: Run, section: ground.Section) -> Int { lifts_in_both(run, section, section) }
+spec fn lift_count(run: Run, section: ground.Section) -> Int {
+  shared_lift_count(run, section, section)
+}
 
-spec fn lifts_in_both(run: Run, a: ground.Section, b: ground.Section) -> Int {
-  // Where neither is open, only their heights matter.
+spec fn shared_lift_count(run: Run, a: ground.Section, b: ground.Section) -> Int {
+  // Where neither is open, only their top lifts matter.
   claim if ground.has_lift(run, a, 1) and ground.has_lift(run, b, 1) {
-    result == min(ground.lifts(run, a), ground.lifts(run, b))
+    result == min(ground.top_lift(run, a), ground.top_lift(run, b))
   }
 
   // The proofs use this closed form of the count.
-  claim result == overlap(run, a, b, ground.lifts(run, a)) by {
-    lifts_overlap(run, a, b, ground.lifts(run, a))
+  claim result == overlap(run, a, b, ground.top_lift(run, a)) by {
+    lifts_overlap(run, a, b, ground.top_lift(run, a))
   }
 
-  range_list(1, ground.lifts(run, a) + 1)
+  range_list(1, ground.top_lift(run, a) + 1)
     .count(lift => ground.has_lift(run, a, lift) and ground.has_lift(run, b, lift))
 }
 
 // Counts those at the run's start, and at the far ends of its first `done` bays.
-spec fn standards_of_height(run: Run, done: Int, height: Int) -> Int {
-  at_start = if run.close is none and height_of(run, 0) == height { 2 } else { 0 }
+spec fn standards_at_joints(run: Run, done: Int, top: Int) -> Int {
+  at_start = if run.close is none and top_lift_at(run, 0) == top { 2 } else { 0 }
   at_start + range_list(0, done).sum(at => {
-    if taller_of_pair(run, at) != height { 0 } else if turns_after(run, at) { 4 } else { 2 }
+    if top_lift_of_pair(run, at) != top { 0 } else if turns_after(run, at) { 4 } else { 2 }
   })
 }
 
 spec fn ledgers_of_length(run: Run, done: Int, length: Metres) -> Int {
   range_list(0, done).sum(at => {
     has_length = run.bays.get(at) is some(bay) and bay.length == length
-    own = if has_length { 2 * lifts_in(run, bay_at(run, at)) } else { 0 }
-    own + if run.width == length { 2 * lifts_in(run, corner_after(at)) } else { 0 }
+    own = if has_length { 2 * lift_count(run, bay_at(run, at)) } else { 0 }
+    own + if run.width == length { 2 * lift_count(run, corner_after(at)) } else { 0 }
   })
 }
 
 // What a bay, and any corner bay after it, would need if each stood alone.
 spec fn transoms_apart(run: Run, index: Int) -> Int {
-  2 * lifts_in(run, bay_at(run, index)) + 2 * lifts_in(run, corner_after(index))
+  2 * lift_count(run, bay_at(run, index)) + 2 * lift_count(run, corner_after(index))
 }
 
 // Two neighbours share a transom at each lift that both have.
@@ -216,8 +216,8 @@ spec fn transoms_shared(run: Run, index: Int) -> Int {
   next = bay_at(run, index + 1)
   corner = corner_after(index)
   if turns_after(run, index) {
-    lifts_in_both(run, own, corner) + lifts_in_both(run, corner, next)
+    shared_lift_count(run, own, corner) + shared_lift_count(run, corner, next)
   } else {
-    lifts_in_both(run, own, next)
+    shared_lift_count(run, own, next)
   }
 }

@@ -4,7 +4,7 @@ import ./scaffold { Lift, Return, Span, Spot }
 const spot = Spot { start: 0, end: 0 }
 
 fn bay(length: Span, top: Lift, lowest: Lift = 1) -> Bay {
-  Bay { length, lifts: Lifts { lowest, top }, corner: none, spot }
+  Bay { length, lifts: LiftRange { lowest, top }, corner: none, spot }
 }
 
 fn turning(length: Span, top: Lift, lowest: Lift = 1) -> Bay {

@@ -10,9 +10,9 @@ import ./stacks { Tubes }
 pub fn parts_list(run: Run, counted: Parts, load: Load?) -> Text {
   var rows: List<List<Text>> = [["Qty", "Part", "Size"]]
   if load is not none { rows[0].push("Each from") }
-  for (lifts, quantity) in largest_first(counted.standards) {
-    size = "{metres_text(run.lift_height * lifts)} ({lifts.with_noun("lift", "lifts")})"
-    tubes = load.map(it => stack_text(it.makeup.stack(lifts)))
+  for (top, quantity) in largest_first(counted.standards) {
+    size = "{metres_text(run.lift_height * top)} ({top.with_noun("lift", "lifts")})"
+    tubes = load.map(it => stack_text(it.makeup.stack(top)))
     rows.push(row(quantity, "standard", size, tubes))
   }
 

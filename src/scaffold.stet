@@ -15,13 +15,14 @@ pub const max_stock_lengths = 20
 // length of a tube in stock has the same limits.
 pub type Span = Metres where tube_thickness <= it <= longest_tube
 
-// Lifts are numbered upward from 1.
+// Lifts are numbered upward from 1. In a name, `lifts` is a range of them, `top` is the highest one
+// and `lift_count` is how many there are. A `height` is always a length.
 pub type Lift = Int where 1 <= it <= max_lifts
 
 // The lifts that a bay has. It's open below the lowest, but its standards still go to the ground.
-pub data Lifts { lowest: Lift, top: Lift } where lowest <= top
+pub data LiftRange { lowest: Lift, top: Lift } where lowest <= top
 
-pub fn Lifts.count(self) -> Int { @top - @lowest + 1 }
+pub fn LiftRange.count(self) -> Int { @top - @lowest + 1 }
 
 // A range of bytes in the job's text.
 pub data Spot { start: Size, end: Size }
@@ -40,7 +41,7 @@ pub data Return { turn: Turn, spot: Spot }
 
 pub data Bay {
   length: Span,
-  lifts: Lifts,
+  lifts: LiftRange,
   corner: Return?,  // The return between this bay and the next, if the run turns there.
   spot: Spot,
 }

@@ -45,13 +45,13 @@ fn too_short(spot: Spot, pieces: Str, size_name: Str, size: Span, longest: Span)
 
 // What one of each part is made from.
 pub data Makeup {
-  standards: Map<Int, Tubes>,  // By their height in lifts.
+  standards: Map<Int, Tubes>,  // By their top lift.
   ledgers: Map<Metres, Span>,  // By their length.
   transom: Span,
 }
 
-pub fn Makeup.stack(self, lifts: Int) -> read Tubes {
-  @standards.get(lifts) else panic("every height of standard has its tubes")
+pub fn Makeup.stack(self, top: Int) -> read Tubes {
+  @standards.get(top) else panic("every height of standard has its tubes")
 }
 
 pub fn Makeup.ledger(self, length: Metres) -> Span {
@@ -64,7 +64,7 @@ pub fn makeup(run: Run, stock: Stock, counted: Parts) -> Makeup {
 
   stacker = Stacker(stock)
   var standards = Map<Int, Tubes>(), ledgers = Map<Metres, Span>()
-  for lifts, _ in counted.standards { standards[lifts] = stacker.stack(run.lift_height * lifts) }
+  for top, _ in counted.standards { standards[top] = stacker.stack(run.lift_height * top) }
   for length, _ in counted.ledgers { ledgers[length] = tube_for(length, stock) }
   Makeup { standards, ledgers, transom: tube_for(run.width, stock) }
 }
@@ -99,9 +99,8 @@ spec fn is_best_for(tubes: Tubes, height: Int, stock: Stock) -> Bool {
 }
 
 pub spec fn Makeup.is_right_for(self, run: Run, stock: Stock, counted: Parts) -> Bool {
-  (every lifts, _ in counted.standards {
-    @standards.get(lifts) is some(tubes)
-      and is_best_for(tubes, lifts * run.lift_height.units, stock)
+  (every top, _ in counted.standards {
+    @standards.get(top) is some(tubes) and is_best_for(tubes, top * run.lift_height.units, stock)
   })
     and (every length, _ in counted.ledgers {
       @ledgers.get(length) is some(tube) and is_shortest_for(tube, length, stock)

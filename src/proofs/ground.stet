@@ -96,36 +96,37 @@ proof fn every_corner_is_raised(run: Run, place: Place, section: Section) {
     or raises(run, Section { bay: previous, is_corner: true }, place)
 }
 
-pub proof fn height_at_start(run: Run, place: Place, height: Int) {
+pub proof fn top_lift_at_start(run: Run, place: Place, top: Int) {
   require can_be_built(run), is_at_start(run, place)
-  claim needs_height(run, place, height) == (height == bay_lifts(run, 0))
+  claim must_reach(run, place, top) == (top == top_lift_of_bay(run, 0))
 
   // Only the first bay stands on the start of an open run.
   prove every other: Section {
-    if carries(run, place, other) { lifts(run, other) == bay_lifts(run, 0) }
+    if carries(run, place, other) { top_lift(run, other) == top_lift_of_bay(run, 0) }
   }
 }
 
-pub proof fn height_at_far_end(run: Run, place: Place, raiser: Section, height: Int) {
+pub proof fn top_lift_at_far_end(run: Run, place: Place, raiser: Section, top: Int) {
   require can_be_built(run), raises(run, raiser, place)
 
-  spec taller = max(bay_lifts(run, raiser.bay), bay_lifts(run, bay_after(run, raiser.bay)))
-  claim needs_height(run, place, height) == (height == taller)
+  spec taller =
+    max(top_lift_of_bay(run, raiser.bay), top_lift_of_bay(run, bay_after(run, raiser.bay)))
+  claim must_reach(run, place, top) == (top == taller)
 
   prove every other: Section {
-    if carries(run, place, other) { lifts(run, other) <= taller }
+    if carries(run, place, other) { top_lift(run, other) <= taller }
   } by {
     carries_only_what_follows(run, place, raiser, other)
   }
 
   tallest = if turn_after(run, raiser.bay) is not none {
     Section { bay: raiser.bay, is_corner: true }
-  } else if bay_lifts(run, raiser.bay) == taller {
+  } else if top_lift_of_bay(run, raiser.bay) == taller {
     raiser
   } else {
     Section { bay: bay_after(run, raiser.bay), is_corner: false }
   }
 
   // Nothing on it is taller than that, and this section is that tall.
-  prove carries(run, place, tallest) and lifts(run, tallest) == taller
+  prove carries(run, place, tallest) and top_lift(run, tallest) == taller
 }

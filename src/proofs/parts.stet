@@ -1,10 +1,10 @@
 // Shows that counting standards by joints gives those that stand on the ground.
 part of parts
 
-proof fn far_end_has_two(run: Run, section: ground.Section, height: Int) {
+proof fn far_end_has_two(run: Run, section: ground.Section, top: Int) {
   require ground.can_be_built(run)
-  claim ground.raised_by(run, section).count(place => ground.needs_height(run, place, height))
-    == if ground.has_section(run, section) and taller_of_pair(run, section.bay) == height {
+  claim ground.raised_by(run, section).count(place => ground.must_reach(run, place, top))
+    == if ground.has_section(run, section) and top_lift_of_pair(run, section.bay) == top {
       2
     } else {
       0
@@ -12,24 +12,24 @@ proof fn far_end_has_two(run: Run, section: ground.Section, height: Int) {
 
   if ground.has_section(run, section) {
     far = ground.rectangle(run, section).far
-    ground.height_at_far_end(run, far.left, section, height)
-    ground.height_at_far_end(run, far.right, section, height)
+    ground.top_lift_at_far_end(run, far.left, section, top)
+    ground.top_lift_at_far_end(run, far.right, section, top)
   }
 }
 
-proof fn joints_are_the_standards(run: Run, done: Int, height: Int) {
+proof fn joints_are_the_standards(run: Run, done: Int, top: Int) {
   require ground.can_be_built(run), 0 <= done <= run.bays.size
-  claim standards_of_height(run, done, height)
-    == ground.standards_before(run, done).count(place => ground.needs_height(run, place, height))
+  claim standards_at_joints(run, done, top)
+    == ground.standards_before(run, done).count(place => ground.must_reach(run, place, top))
   decreases done
 
   if done > 0 {
-    joints_are_the_standards(run, done - 1, height)
-    far_end_has_two(run, ground.Section { bay: done - 1, is_corner: false }, height)
-    far_end_has_two(run, ground.Section { bay: done - 1, is_corner: true }, height)
+    joints_are_the_standards(run, done - 1, top)
+    far_end_has_two(run, ground.Section { bay: done - 1, is_corner: false }, top)
+    far_end_has_two(run, ground.Section { bay: done - 1, is_corner: true }, top)
   } else if run.close is none {
-    ground.height_at_start(run, ground.near_end(run, 0).left, height)
-    ground.height_at_start(run, ground.near_end(run, 0).right, height)
+    ground.top_lift_at_start(run, ground.near_end(run, 0).left, top)
+    ground.top_lift_at_start(run, ground.near_end(run, 0).right, top)
   }
 }
 
@@ -46,6 +46,6 @@ proof fn lifts_overlap(run: Run, a: ground.Section, b: ground.Section, limit: In
 
 spec fn overlap(run: Run, a: ground.Section, b: ground.Section, limit: Int) -> Int {
   if not ground.has_section(run, a) or not ground.has_section(run, b) { return 0 }
-  top = min(limit, min(ground.lifts(run, a), ground.lifts(run, b)))
+  top = min(limit, min(ground.top_lift(run, a), ground.top_lift(run, b)))
   max(0, top - max(ground.lowest_lift(run, a), ground.lowest_lift(run, b)) + 1)
 }
