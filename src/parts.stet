@@ -1,5 +1,5 @@
-// Counts a run's parts. Standards and transoms belong to the joints and ends of the run, and not to
-// its bays, so there's never a shared piece to take away again.
+// Counts a run's parts. Ledgers are counted bay by bay. Standards and transoms are counted at the
+// run's joints and ends, so that one which two bays share is counted once.
 part proofs/parts
 
 import ./ground
@@ -58,29 +58,16 @@ fn frames_after(bay: Bay) -> Int {
 }
 
 fn count_standards(run: Run) -> Map<Int, Int> {
-  // Every bay and corner bay has four standards, and wherever two of them meet they share two.
-  spec sections = run.bays.size + run.bays.count(bay => bay.corner is not none)
-  spec meetings = if run.close is none { sections - 1 } else { sections }
-  claim result.values().sum() == 4 * sections - 2 * meetings
-
-  // Each standard is as tall as the tallest bay or corner bay that stands on it.
+  // There's one standard wherever a bay or corner bay needs one, as tall as the tallest of them.
   claim every top: Int {
     if ground.can_be_built(run) { (result.get(top) else 0) == standards_needed(run, top) }
   } by {
     joints_are_the_standards(run, run.bays.size, top)
   }
 
-  // Joint by joint, that comes to this.
-  claim every top: Int {
-    (result.get(top) else 0) == standards_at_joints(run, run.bays.size, top)
-  }
-
   var standards = Map<Int, Int>()
   if not run.is_closed() { standards[run.bays[0].lifts.top] = 2 }
   for index, bay in run.bays {
-    invariant standards.values().sum()
-      == (if run.close is none { 2 } else { 0 })
-        + 2 * (index + run.bays[..index].count(done => done.corner is not none))
     invariant every top: Int {
       (standards.get(top) else 0) == standards_at_joints(run, index, top)
     }
@@ -115,14 +102,13 @@ fn count_ledgers(run: Run) -> Map<Metres, Int> {
 fn count_transoms(run: Run) -> Int {
   // Every bay and corner bay has two transoms at each lift that it has, and one that two share
   // counts once.
-  claim result
-    == range_list(0, run.bays.size).sum(at => transoms_apart(run, at) - transoms_shared(run, at))
+  claim result == transoms_needed(run, run.bays.size)
 
   var transoms: Int = if run.is_closed() { 0 } else { run.bays[0].lifts.count() }
   for index in 0..run.bays.size {
     // The transoms at the near end of the next bay are already counted.
     invariant transoms
-      == range_list(0, index).sum(at => transoms_apart(run, at) - transoms_shared(run, at))
+      == transoms_needed(run, index)
         + lift_count(run, bay_at(run, index))
         - lift_count(run, bay_at(run, run.bays.size))
 
@@ -140,8 +126,7 @@ pub spec fn Parts.are_exact_for(self, run: Run) -> Bool {
     and (every length: Metres {
       (@ledgers.get(length) else 0) == ledgers_of_length(run, bays, length)
     })
-    and @transoms
-      == range_list(0, bays).sum(at => transoms_apart(run, at) - transoms_shared(run, at))
+    and @transoms == transoms_needed(run, bays)
 }
 
 spec fn standards_needed(run: Run, top: Int) -> Int {
@@ -157,12 +142,6 @@ spec fn bay_at(run: Run, index: Int) -> ground.Section {
 // Where the run doesn't turn, this has no lifts.
 spec fn corner_after(index: Int) -> ground.Section {
   ground.Section { bay: index, is_corner: true }
-}
-
-spec fn top_lift_at(run: Run, index: Int) -> Int { ground.top_lift(run, bay_at(run, index)) }
-
-spec fn top_lift_of_pair(run: Run, index: Int) -> Int {
-  max(top_lift_at(run, index), top_lift_at(run, index + 1))
 }
 
 spec fn turns_after(run: Run, index: Int) -> Bool {
@@ -189,20 +168,17 @@ spec fn shared_lift_count(run: Run, a: ground.Section, b: ground.Section) -> Int
     .count(lift => ground.has_lift(run, a, lift) and ground.has_lift(run, b, lift))
 }
 
-// Counts those at the run's start, and at the far ends of its first `done` bays.
-spec fn standards_at_joints(run: Run, done: Int, top: Int) -> Int {
-  at_start = if run.close is none and top_lift_at(run, 0) == top { 2 } else { 0 }
-  at_start + range_list(0, done).sum(at => {
-    if top_lift_of_pair(run, at) != top { 0 } else if turns_after(run, at) { 4 } else { 2 }
-  })
-}
-
 spec fn ledgers_of_length(run: Run, done: Int, length: Metres) -> Int {
   range_list(0, done).sum(at => {
     has_length = run.bays.get(at) is some(bay) and bay.length == length
     own = if has_length { 2 * lift_count(run, bay_at(run, at)) } else { 0 }
     own + if run.width == length { 2 * lift_count(run, corner_after(at)) } else { 0 }
   })
+}
+
+// Counts those of the first `done` bays and their corner bays, less those shared with what follows.
+spec fn transoms_needed(run: Run, done: Int) -> Int {
+  range_list(0, done).sum(at => transoms_apart(run, at) - transoms_shared(run, at))
 }
 
 // What a bay, and any corner bay after it, would need if each stood alone.

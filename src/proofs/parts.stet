@@ -1,5 +1,20 @@
-// Shows that counting standards by joints gives those that stand on the ground.
+// Shows that counting standards by joints gives those that stand on the ground, and how many lifts
+// two sections share.
 part of parts
+
+// Counts those at the run's start, and at the far ends of its first `done` bays.
+spec fn standards_at_joints(run: Run, done: Int, top: Int) -> Int {
+  at_start = if run.close is none and top_lift_at(run, 0) == top { 2 } else { 0 }
+  at_start + range_list(0, done).sum(at => {
+    if top_lift_of_pair(run, at) != top { 0 } else if turns_after(run, at) { 4 } else { 2 }
+  })
+}
+
+spec fn top_lift_at(run: Run, index: Int) -> Int { ground.top_lift(run, bay_at(run, index)) }
+
+spec fn top_lift_of_pair(run: Run, index: Int) -> Int {
+  max(top_lift_at(run, index), top_lift_at(run, index + 1))
+}
 
 proof fn far_end_has_two(run: Run, section: ground.Section, top: Int) {
   require ground.can_be_built(run)
