@@ -7,53 +7,64 @@
 import ./scaffold { Bay, Lift, LiftRange, Metres, Mistake, Return, Run, Span, Spot, Stock, Turn }
 import ./tokens { Token, Tokens }
 
-const default_width: Span = 1.2
-const default_lift_height: Span = 2
-
 type Step = bay(Bay) | corner(Return)
 
 pub fn read(job: Str) -> Run {
-  var input = Tokens(job), width: Span? = none, lift_height: Span? = none, stock: Stock? = none
-  while is_setting(input.next) {
-    name = input.advance()
-    if name.reads("stock") {
-      if stock is not none { fail already_set(name) }
-      stock = Stock { lengths: read_stock_lengths(edit input), spot: name.spot }
-      continue
-    }
-
-    edit setting = if name.reads("width") { width } else { lift_height }
-    if setting is not none { fail already_set(name) }
-    what = "the {name.text.lower_ascii()}"
-    setting = read_span(value_after(name, edit input, "{what} in metres"), what)
-  }
-
+  var input = Tokens(job)
+  Settings { width, lift_height, stock } = read_settings(edit input)
   steps = read_steps(edit input)
   if steps.is_empty() { fail input.next.unexpected("a bay, such as `2.4@3`") }
-
-  last = input.advance()
-  if input.next.kind != :end_of_job { fail input.next.mistake("nothing may follow `close`") }
-  close: Spot? = if last.reads("close") { last.spot } else { none }
+  close = read_close(edit input)
 
   bays = attach_returns(steps)
   if close is none and bays[bays.size - 1].corner is some(corner) {
     fail Mistake { spot: corner.spot, message: "a return needs a bay or `close` after it" }
   }
 
-  Run {
-    width: width else default_width,
-    lift_height: lift_height else default_lift_height,
-    stock,
-    bays,
-    close,
+  Run { width, lift_height, stock, bays, close }
+}
+
+// Reads what's left after the steps, which has to be `close` or nothing.
+fn read_close(edit input: Tokens) -> Spot? {
+  last = input.advance()
+  if input.next.kind != :end_of_job { fail input.next.mistake("nothing may follow `close`") }
+  if last.reads("close") { last.spot } else { none }
+}
+
+table Setting | word: Str {
+  width       | "width"
+  lift_height | "lift-height"
+  stock       | "stock"
+}
+
+fn setting_of(token: Token) -> Setting? {
+  Setting.all.first_where(setting => token.reads(setting.word))
+}
+
+data Settings { width: Span = 1.2, lift_height: Span = 2, stock: Stock? = none }
+
+fn read_settings(edit input: Tokens) -> Settings {
+  var settings = Settings {}, given = List<Setting>()
+  while setting_of(input.next) is some(setting) {
+    name = input.advance()
+    if given.has(setting) { fail name.mistake("`{name.text}` is already set") }
+    given.push(setting)
+
+    match setting {
+      :width => settings.width = read_size(name, edit input)
+      :lift_height => settings.lift_height = read_size(name, edit input)
+      :stock => settings.stock = Stock { lengths: read_stock_lengths(edit input), spot: name.spot }
+    }
   }
+
+  settings
 }
 
-fn is_setting(token: Token) -> Bool {
-  token.reads("width") or token.reads("lift-height") or token.reads("stock")
+// Reads the metres after `width` or `lift-height`.
+fn read_size(name: Token, edit input: Tokens) -> Span {
+  what = "the {name.text.lower_ascii()}"
+  read_span(value_after(name, edit input, "{what} in metres"), what)
 }
-
-fn already_set(name: Token) -> Mistake { name.mistake("`{name.text}` is already set") }
 
 fn read_stock_lengths(edit input: Tokens) -> List<Span> {
   var previous = input.advance(), lengths = List<Span>()
@@ -134,7 +145,7 @@ fn read_steps(edit input: Tokens) -> List<Step> {
 }
 
 fn out_of_place(token: Token, steps: [Step], is_in_brackets: Bool) -> Mistake {
-  if is_setting(token) {
+  if setting_of(token) is not none {
     token.mistake("`{token.text}` applies to the whole run, so it goes at the start of the job")
   } else if token.reads("(") {
     token.mistake("brackets need a count before them, as in `2x(2.4@3 L)`")
