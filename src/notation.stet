@@ -7,8 +7,6 @@
 import ./scaffold { Bay, Lift, LiftRange, Metres, Mistake, Return, Run, Span, Spot, Stock, Turn }
 import ./tokens { Token, Tokens }
 
-type Step = bay(Bay) | corner(Return)
-
 pub fn read(job: Str) -> Run {
   var input = Tokens(job)
   Settings { width, lift_height, stock } = read_settings(edit input)
@@ -100,39 +98,20 @@ fn read_stock_lengths(edit input: Tokens) -> List<Span> {
 
 fn turn_of(token: Token) -> Turn? { Turn.all.first_where(turn => token.reads(turn.letter)) }
 
+// A repeat may begin with a return, so the bay before a return isn't known until every repeat is
+// written out. Until then they're separate steps, and `attach_returns` makes Bays of them.
+type Step = bay(length: Span, lifts: LiftRange, spot: Spot) | corner(Return)
+
 // A repeat whose `)` hasn't come yet.
 data Group { count: Token, times: Int, bracket: Token, first_step: Size }
 
-// Writes out every repeat, and stops before `close` or the end of the job.
+// Writes out every repeat, and stops before `close` or the end of the job. Open brackets are kept
+// in a list, and not by recursion, so that they can nest to any depth.
 fn read_steps(edit input: Tokens) -> List<Step> {
   var steps = List<Step>(), groups = List<Group>()
   while input.next.kind != :end_of_job and not input.next.reads("close") {
     token = input.advance()
-    if turn_of(token) is some(turn) {
-      steps.push(:corner(Return { turn, spot: token.spot }))
-    } else if token.reads(")") {
-      group = groups.pop() else fail token.mistake("this `)` has no `(` before it")
-      if steps.size == group.first_step {
-        fail group.bracket.mistake("there's nothing here to repeat")
-      }
-
-      repeat(edit steps, group.first_step, group.times, group.count)
-    } else if token.kind != :number {
-      fail out_of_place(token, steps, is_in_brackets: not groups.is_empty())
-    } else if input.eat("x") {
-      times = read_count(token, "repeats")
-      if input.next.reads("(") {
-        groups.push(Group { count: token, times, bracket: input.advance(), first_step: steps.size })
-      } else {
-        first = input.advance()
-        if first.kind != :number { fail first.unexpected("a bay or `(` after `x`") }
-        steps.push(:bay(read_bay(first, edit input, is_repeated: true)))
-        repeat(edit steps, steps.size - 1, times, token)
-      }
-    } else {
-      steps.push(:bay(read_bay(token, edit input, is_repeated: false)))
-    }
-
+    read_step(token, edit input, edit steps, edit groups)
     if steps.size > scaffold.max_bays_and_returns { fail too_many_steps(token) }
   }
 
@@ -144,6 +123,42 @@ fn read_steps(edit input: Tokens) -> List<Step> {
   steps
 }
 
+// Reads the return, `)`, repeat or bay that begins with this token.
+fn read_step(token: Token, edit input: Tokens, edit steps: List<Step>, edit groups: List<Group>) {
+  if turn_of(token) is some(turn) {
+    steps.push(:corner(Return { turn, spot: token.spot }))
+  } else if token.reads(")") {
+    end_group(token, edit steps, edit groups)
+  } else if token.kind != :number {
+    fail out_of_place(token, steps, is_in_brackets: not groups.is_empty())
+  } else if input.eat("x") {
+    read_repeat(token, edit input, edit steps, edit groups)
+  } else {
+    steps.push(read_bay(token, edit input, is_repeated: false))
+  }
+}
+
+// Reads what follows an `x`. A lone bay is repeated at once, and a group when its `)` comes.
+fn read_repeat(count: Token, edit input: Tokens, edit steps: List<Step>, edit groups: List<Group>) {
+  times = read_count(count, "repeats")
+  first_step = steps.size
+  token = input.advance()
+  if token.reads("(") {
+    groups.push(Group { count, times, bracket: token, first_step })
+  } else if token.kind == :number {
+    steps.push(read_bay(token, edit input, is_repeated: true))
+    repeat(edit steps, first_step, times, count)
+  } else {
+    fail token.unexpected("a bay or `(` after `x`")
+  }
+}
+
+fn end_group(bracket: Token, edit steps: List<Step>, edit groups: List<Group>) {
+  group = groups.pop() else fail bracket.mistake("this `)` has no `(` before it")
+  if steps.size == group.first_step { fail group.bracket.mistake("there's nothing here to repeat") }
+  repeat(edit steps, group.first_step, group.times, group.count)
+}
+
 fn out_of_place(token: Token, steps: [Step], is_in_brackets: Bool) -> Mistake {
   if setting_of(token) is not none {
     token.mistake("`{token.text}` applies to the whole run, so it goes at the start of the job")
@@ -151,7 +166,7 @@ fn out_of_place(token: Token, steps: [Step], is_in_brackets: Bool) -> Mistake {
     token.mistake("brackets need a count before them, as in `2x(2.4@3 L)`")
   } else {
     var wanted: List<Text> = ["a bay such as `2.4@3`"]
-    if steps.last() is some(:bay(_)) { wanted.extend(["`L`", "`R`"]) }
+    if steps.last() is some(:bay(_, _, _)) { wanted.extend(["`L`", "`R`"]) }
     if not steps.is_empty() and not is_in_brackets { wanted.push("`close`") }
     token.unexpected(one_of(wanted))
   }
@@ -185,7 +200,7 @@ fn too_many_steps(token: Token) -> Mistake {
   token.mistake("this takes the run past {limit} bays and returns")
 }
 
-fn read_bay(first: Token, edit input: Tokens, is_repeated: Bool) -> Bay {
+fn read_bay(first: Token, edit input: Tokens, is_repeated: Bool) -> Step {
   sign = input.advance()
   if not sign.reads("@") {
     // In `2.4m@3` the fault is what touches the number, but in `3 2.4@2` it's the lone number.
@@ -200,7 +215,7 @@ fn read_bay(first: Token, edit input: Tokens, is_repeated: Bool) -> Bay {
 
   length = read_span(first, "a bay's length")
   (lifts, last) = read_lifts(sign, edit input)
-  Bay { length, lifts, corner: none, spot: Spot { start: first.spot.start, end: last.spot.end } }
+  :bay(length, lifts, Spot { start: first.spot.start, end: last.spot.end })
 }
 
 // Reads the `5` or the `3-5` after a bay's `@`, and gives its last token too.
@@ -274,18 +289,14 @@ fn read_count(token: Token, things: Str) -> Int {
 
 fn attach_returns(steps: [Step]) -> List<Bay> {
   // No bay or return is lost, added or moved.
-  claim if succeeds and steps.all(step => not (step is :bay(bay) and bay.corner is not none)) {
-    result.flat_map(bay => steps_of(bay)) == steps
-  }
+  claim if succeeds { result.flat_map(bay => steps_of(bay)) == steps }
 
   var bays = List<Bay>()
   for at, step in steps {
-    invariant if steps.all(given => not (given is :bay(bay) and bay.corner is not none)) {
-      bays.flat_map(bay => steps_of(bay)) == steps[..at]
-    }
+    invariant bays.flat_map(bay => steps_of(bay)) == steps[..at]
 
     match step {
-      :bay(bay) => bays.push(bay)
+      :bay(length, lifts, spot) => bays.push(Bay { length, lifts, corner: none, spot })
       :corner(corner) => {
         spot = corner.spot
         edit before = bays.last()
@@ -303,6 +314,6 @@ fn attach_returns(steps: [Step]) -> List<Bay> {
 }
 
 spec fn steps_of(bay: Bay) -> [Step] {
-  alone = Step.bay(Bay { ..bay, corner: none })
+  alone = Step.bay(bay.length, bay.lifts, bay.spot)
   if bay.corner is some(corner) { [alone, Step.corner(corner)] } else { [alone] }
 }
