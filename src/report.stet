@@ -3,28 +3,75 @@ import printf
 import unicode
 import ./load { Load }
 import ./parts { Parts }
-import ./scaffold { Mistake, Run, Spot, metres_text, number_text }
+import ./scaffold { Metres, Mistake, Run, Spot, metres_text, number_text }
 import ./stacks { Tubes }
+import ./yard { Makeup }
 
 // The heading and the totals say how the job was understood, so that a slip is easier to see.
 pub fn parts_list(run: Run, counted: Parts, load: Load?) -> Text {
-  var rows: List<List<Text>> = [["Qty", "Part", "Size"]]
-  if load is not none { rows[0].push("Each from") }
-  for (top, quantity) in largest_first(counted.standards) {
-    size = "{metres_text(run.lift_height * top)} ({top.with_noun("lift", "lifts")})"
-    tubes = load.map(it => stack_text(it.makeup.stack(top)))
-    rows.push(row(quantity, "standard", size, tubes))
+  items = items_of(counted)
+  var columns: List<Column> = [
+    column("Qty", items, item => "{item.quantity}"),
+    column("Part", items, item => part_name(item.part)),
+    column("Size", items, item => size_text(item.part, run)),
+  ]
+
+  var load_section = ""
+  if load is some(loaded) {
+    columns.push(column("Each from", items, item => tubes_text(item.part, loaded.makeup)))
+    load_section = "\n{load_list(loaded)}"
   }
 
-  for (length, quantity) in largest_first(counted.ledgers) {
-    tube = load.map(it => number_text(it.makeup.ledger(length)))
-    rows.push(row(quantity, "ledger", metres_text(length), tube))
-  }
+  "{heading(run)}\n\n{side_by_side(columns)}\n{totals(counted)}\n{load_section}"
+}
 
-  transom_tube = load.map(it => number_text(it.makeup.transom))
-  rows.push(row(counted.transoms, "transom", metres_text(run.width), transom_tube))
-  list = "{heading(run)}\n\n{unicode.format_table(rows, [:right])}\n{totals(counted)}\n"
-  if load is some(loaded) { "{list}\n{load_list(loaded)}" } else { list }
+type Part = standard(top: Int) | ledger(length: Metres) | transom
+
+// One row of the parts list.
+data Item { quantity: Int, part: Part }
+
+fn items_of(counted: Parts) -> List<Item> {
+  standards = largest_first(counted.standards)
+    .map(((top, quantity)) => Item { quantity, part: :standard(top) })
+  ledgers = largest_first(counted.ledgers)
+    .map(((length, quantity)) => Item { quantity, part: :ledger(length) })
+  standards + ledgers + [Item { quantity: counted.transoms, part: :transom }]
+}
+
+fn part_name(part: Part) -> Text {
+  match part {
+    :standard(_) => "standard"
+    :ledger(_) => "ledger"
+    :transom => "transom"
+  }
+}
+
+fn size_text(part: Part, run: Run) -> Text {
+  match part {
+    :standard(top) => "{metres_text(run.lift_height * top)} ({top.with_noun("lift", "lifts")})"
+    :ledger(length) => metres_text(length)
+    :transom => metres_text(run.width)
+  }
+}
+
+fn tubes_text(part: Part, makeup: Makeup) -> Text {
+  match part {
+    :standard(top) => stack_text(makeup.stack(top))
+    :ledger(length) => number_text(makeup.ledger(length))
+    :transom => number_text(makeup.transom)
+  }
+}
+
+// A title, and then a cell for each item.
+type Column = List<Text>
+
+fn column(title: Str, items: [Item], cell: fn(Item) -> Text) -> Column {
+  [Text(title)] + items.map(cell)
+}
+
+fn side_by_side(columns: [Column]) -> Text {
+  rows = List.filled_by(columns[0].size, row => columns.map(cells => cells[row]))
+  unicode.format_table(rows, [:right])
 }
 
 fn load_list(load: Load) -> Text {
@@ -38,12 +85,6 @@ fn load_list(load: Load) -> Text {
   rows.push(["{load.couplers}", "coupler"])
   weight = "Weight: {load.kilograms()} kg\nNot included: boards, braces, guardrails and ties\n"
   "{unicode.format_table(rows, [:right])}\n{weight}"
-}
-
-fn row(quantity: Int, part: Str, size: Str, each_from: Text?) -> List<Text> {
-  var cells: List<Text> = ["{quantity}", part, size]
-  if each_from is some(tubes) { cells.push(tubes) }
-  cells
 }
 
 fn largest_first<K: Key + Ordered + Copy>(quantities: Map<K, Int>) -> List<(K, Int)> {
