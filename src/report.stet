@@ -114,34 +114,63 @@ fn totals(counted: Parts) -> Text {
   "Total: {standards} standards, {ledgers} ledgers, {counted.transoms} transoms"
 }
 
-// How much of a long line is shown on each side of a mistake's start.
-const context_bytes = 60
-
 // Names the line and column, and then shows that line with the spot underlined.
 pub fn explanation(mistake: Mistake, source_name: Str, job: Str) -> Text {
   // The mistake has to be one that was found in this job.
   require job.slice(mistake.spot.start, mistake.spot.end) is not none
 
-  Spot { start, end } = mistake.spot
-  above = job[..start].replace("\r\n", "\n").replace("\r", "\n")
-  line_number = above.count("\n") + 1
-
-  // A comment may come before the spot on its line, so a byte isn't always a column.
-  before = if above.find_last('\n') is some(at) { above[at + 1..] } else { above[..] }
-  after = job[start..].cut('\n').0.cut('\r').0
-  shown_before =
-    (if before.size > context_bytes { "..." } else { "" }) + before.last_bytes(context_bytes)
-  shown_after = after.first_bytes(context_bytes)
-    + if after.size > context_bytes { "..." } else { "" }
-  indent = unicode.display_width(printable(shown_before))
-  carets = max(1, job[start..min(end, start + after.first_bytes(context_bytes).size)].char_count())
-
+  line = find_line(job, mistake.spot)
+  excerpt = excerpt_of(line)
   lines = [
-    "{source_name}:{line_number}:{before.char_count() + 1}: error: {mistake.message}",
-    "  {shown_before}{shown_after}",
-    "  {" ".repeat(indent)}{"^".repeat(carets)}",
+    "{source_name}:{line.number}:{line.spot_column()}: error: {mistake.message}",
+    "  {excerpt.text()}",
+    "  {excerpt.underline(mistake.spot)}",
   ]
-  lines.map(line => printable(line)).join("\n")
+  lines.map(text => printable(text)).join("\n")
+}
+
+// The line of the job where a spot starts, split at that point.
+data Line { number: Int, before_spot: Str, from_spot: Str }
+
+fn find_line(job: Str, spot: Spot) -> Line {
+  earlier = job[..spot.start]
+  line_ends = earlier.count("\n") + earlier.count("\r") - earlier.count("\r\n")
+  Line {
+    number: line_ends + 1,
+    before_spot: after_last(after_last(earlier, '\n'), '\r'),
+    from_spot: job[spot.start..].cut('\n').0.cut('\r').0,
+  }
+}
+
+fn after_last(text: Str, line_end: u8) -> Str {
+  if text.find_last(line_end) is some(at) { text[at + 1..] } else { text }
+}
+
+// A comment may come before the spot on its line, so a byte isn't always a column.
+fn Line.spot_column(self) -> Int { @before_spot.char_count() + 1 }
+
+// How much of a long line is shown on each side of a spot's start.
+const context_bytes = 60
+
+// As much of a line as is shown, with dots where it's cut.
+data Excerpt { start_dots: Str, before_spot: Str, from_spot: Str, end_dots: Str }
+
+fn excerpt_of(line: Line) -> Excerpt {
+  Excerpt {
+    start_dots: if line.before_spot.size > context_bytes { "..." } else { "" },
+    before_spot: line.before_spot.last_bytes(context_bytes),
+    from_spot: line.from_spot.first_bytes(context_bytes),
+    end_dots: if line.from_spot.size > context_bytes { "..." } else { "" },
+  }
+}
+
+fn Excerpt.text(self) -> Text { "{@start_dots}{@before_spot}{@from_spot}{@end_dots}" }
+
+// It stops where the excerpt does, and an empty spot still gets one caret.
+fn Excerpt.underline(self, spot: Spot) -> Text {
+  indent = unicode.display_width(printable("{@start_dots}{@before_spot}"))
+  marked = @from_spot.first_bytes(spot.end - spot.start)
+  " ".repeat(indent) + "^".repeat(max(1, marked.char_count()))
 }
 
 fn printable(text: Str) -> Text { printf.replace_control_chars(text.replace("\t", " ")) }
