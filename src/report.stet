@@ -10,19 +10,18 @@ import ./yard { Makeup }
 // The heading and the totals say how the job was understood, so that a slip is easier to see.
 pub fn parts_list(run: Run, counted: Parts, load: Load?) -> Text {
   items = items_of(counted)
-  var columns: List<Column> = [
-    column("Qty", items, item => "{item.quantity}"),
-    column("Part", items, item => part_name(item.part)),
-    column("Size", items, item => size_text(item.part, run)),
-  ]
+  var rows = List.filled(1 + items.size, List<Text>())
+  add_column(edit rows, "Qty", items, item => "{item.quantity}")
+  add_column(edit rows, "Part", items, item => part_name(item.part))
+  add_column(edit rows, "Size", items, item => size_text(item.part, run))
 
   var load_section = ""
   if load is some(loaded) {
-    columns.push(column("Each from", items, item => tubes_text(item.part, loaded.makeup)))
+    add_column(edit rows, "Each from", items, item => tubes_text(item.part, loaded.makeup))
     load_section = "\n{load_list(loaded)}"
   }
 
-  "{heading(run)}\n\n{side_by_side(columns)}\n{totals(counted)}\n{load_section}"
+  "{heading(run)}\n\n{unicode.format_table(rows, [:right])}\n{totals(counted)}\n{load_section}"
 }
 
 type Part = standard(top: Int) | ledger(length: Metres) | transom
@@ -62,16 +61,10 @@ fn tubes_text(part: Part, makeup: Makeup) -> Text {
   }
 }
 
-// A title, and then a cell for each item.
-type Column = List<Text>
-
-fn column(title: Str, items: [Item], cell: fn(Item) -> Text) -> Column {
-  [Text(title)] + items.map(cell)
-}
-
-fn side_by_side(columns: [Column]) -> Text {
-  rows = List.filled_by(columns[0].size, row => columns.map(cells => cells[row]))
-  unicode.format_table(rows, [:right])
+// The first row gets the title, and each item has a row below that.
+fn add_column(edit rows: [List<Text>], title: Str, items: [Item], cell: fn(Item) -> Text) {
+  rows[0].push(title)
+  for at, item in items { rows[1 + at].push(cell(item)) }
 }
 
 fn load_list(load: Load) -> Text {
