@@ -19,7 +19,6 @@
 - No run starts with a return, even a closed one.
 - A run that ends in a return is told that it "needs a bay or `close` after it" whether or not it would close, since its layout hasn't been looked at yet.
 - An opening of any size gets a list, and a tube's spare length isn't checked for room.
-- An open run needs no end mark, so a line that a terminal has cut is read as it arrives.
 - A line ends at LF, CR LF or a lone CR, and a column counts characters. A byte-order mark at the start is ignored, however the job is given.
 - Outside comments, the notation is ASCII. A comment may hold any bytes, but a Unicode line break ends it and is refused, so that it can't hide the bays that follow.
 - An error calls a bad byte "a byte that isn't UTF-8", however the job is given. A real U+FFFD, or one of U+10FE80 to U+10FEFF, gets those words too. Any other character that isn't printable ASCII is named by its number.

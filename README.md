@@ -1,10 +1,55 @@
 # scaffold
 
-Turns a scaffolder's shorthand into a list of standards, ledgers and transoms, with every shared piece counted once. Given the yard's stock, it also lists the tubes and fittings to load, and their weight. It doesn't list boards, braces, guardrails or ties, and it doesn't check what the scaffold can bear.
+This command is for a scaffolder who is about to load a truck. You write the job in a short notation, and it lists the parts, counting each piece that bays share only once. If you say which lengths of tube the yard has, it also lists the tubes and fittings to load, and their weight.
 
-Build it with `stet release -o out/scaffold`, and put out/ on your PATH. It reads a job from a file (`scaffold job.txt`), from standard input, or from `-e`:
+A job is a run of *bays*, which are the rectangular sections along a wall. Each bay has levels called *lifts*, and a *return* is where the run turns a corner. The parts are upright *standards*, lengthwise *ledgers* and crosswise *transoms*.
 
-    $ scaffold -e '3x2.4@3 L 2x1.8@2'
+The program doesn't list boards, braces, guardrails or ties, and it doesn't check what the scaffold can bear.
+
+## Your first job
+
+In this folder, build the program, write a job in a file, and give that file to the program:
+
+    stet release -o out/scaffold
+    cat > job.txt <<'END'
+    stock (6.4 3.9 3 1.5)  # the yard's tube lengths, in metres
+    3x2.4@5                # three bays, each 2.4 m long and 5 lifts high
+    L                      # a return to the left
+    2x1.8@2                # two bays, each 1.8 m long and 2 lifts high
+    END
+    out/scaffold job.txt
+
+It prints the parts, and then the load:
+
+    Open run of 5 bays and 1 return, 1.2 m wide, in 2 m lifts
+
+    Qty  Part      Size            Each from
+     10  standard  10 m (5 lifts)  6.4 + 3.9
+      4  standard  4 m (2 lifts)   6.4
+     30  ledger    2.4 m           3
+      8  ledger    1.8 m           3
+     10  ledger    1.2 m           1.5
+     29  transom   1.2 m           1.5
+
+    Total: 14 standards, 48 ledgers, 29 transoms
+
+    Qty  Load
+     14  tube 6.4 m
+     10  tube 3.9 m
+     38  tube 3 m
+     39  tube 1.5 m
+     14  base plate
+     10  sleeve
+    154  coupler
+
+    Weight: 1503 kg
+    Not included: boards, braces, guardrails and ties
+
+The corner adds a square bay of its own, which is where the 1.2 m ledgers go. The first line counts it as a return, and not as a bay.
+
+If you name no file, the program reads the job from standard input. You can also give a short job after `-e`. This one has no stock, so it gets only the parts:
+
+    $ out/scaffold -e '3x2.4@3 L 2x1.8@2'
     Open run of 5 bays and 1 return, 1.2 m wide, in 2 m lifts
 
     Qty  Part      Size
@@ -16,6 +61,8 @@ Build it with `stet release -o out/scaffold`, and put out/ on your PATH. It read
      19  transom   1.2 m
 
     Total: 14 standards, 32 ledgers, 19 transoms
+
+**Keep a long job in a file.** A terminal can cut a pasted line short with no error, and what's left may still be a valid job. Before you load, check the count of bays on the list's first line against your job.
 
 ## The notation
 
@@ -63,32 +110,7 @@ The corner bay shares a transom with each neighbour, and all three share the inn
 
 ## Loading the truck
 
-With a `stock`, the list says what each part is made from, and adds up the load:
-
-    $ scaffold -e 'stock (6.4 3.9 3 1.5) 2.4@5 2.4@2'
-    Open run of 2 bays and 0 returns, 1.2 m wide, in 2 m lifts
-
-    Qty  Part      Size            Each from
-      4  standard  10 m (5 lifts)  6.4 + 3.9
-      2  standard  4 m (2 lifts)   6.4
-     14  ledger    2.4 m           3
-     12  transom   1.2 m           1.5
-
-    Total: 6 standards, 14 ledgers, 12 transoms
-
-    Qty  Load
-      6  tube 6.4 m
-      4  tube 3.9 m
-     14  tube 3 m
-     12  tube 1.5 m
-      6  base plate
-      4  sleeve
-     52  coupler
-
-    Weight: 564 kg
-    Not included: boards, braces, guardrails and ties
-
-The yard is taken to have plenty of each length, and tubes are never cut.
+With a `stock`, the list says what each part is made from, and adds up the load, as in the first example. The yard is taken to have plenty of each length, and tubes are never cut.
 
 - **A standard** is tubes stacked end to end, to at least its full height. It takes the fewest tubes, and then the least total length. If sets still tie, it takes the one with the longer longest tube, then the longer second, and so on. So from 4, 3, 2 and 1, a 9 m standard is `2x4 + 1`.
 - **A ledger or a transom** is never joined. It's the shortest tube that's at least 0.2 m longer than its size, so that couplers can grip it.
@@ -99,7 +121,7 @@ The yard is taken to have plenty of each length, and tubes are never cut.
 
 A job with a mistake gets an error and no list:
 
-    $ scaffold -e '2.4@3 L 2@3 L 1.8@3 L 2@3 L close'
+    $ out/scaffold -e '2.4@3 L 2@3 L 1.8@3 L 2@3 L close'
     <job>:1:29: error: the run doesn't close: it ends 0.6 m ahead of its start, as you face along the first bay
       2.4@3 L 2@3 L 1.8@3 L 2@3 L close
                                   ^^^^^
@@ -118,50 +140,50 @@ An error about the layout offers `close`, `L close` or `R close` only if the lay
 
 It exits with 0 for a list, 1 for a mistake in the job, 2 for a wrong option or a file that can't be read, and 3 if the list couldn't be written.
 
-## What's proved and what's tested
+## What's proved
 
-The proofs begin once a job has been read into a run, and end with its counts and its load. Reading the job and wording the list are only tested. The proofs don't rule out a crash: arithmetic and indexes that aren't proved safe are checked at run time. Here "bay" includes corner bays.
+A rule that's proved holds for every run, while one that's only tested has been tried on some. The proofs begin once a job has been read into a run, and end with its counts and its load. They don't rule out a crash, since arithmetic and indexes that aren't proved safe are checked as the program runs. Here "bay" includes corner bays.
 
-Proved, for every run:
-
-- Its layout is refused in these two cases, and no others:
-  - It says `close` and doesn't end at its start. The error points to `close`.
-  - Otherwise, two bays that aren't neighbours are less than 0.05 m apart. The error points to the first bay or return that runs into an earlier one. The gap is measured square to the walls, between the centres of tubes, and doesn't allow for tube ends that stick out.
-- An ending that's picked for a refused layout, such as `L close`, gives a run whose layout passes. That's checked each time, by laying the run out again. Adding the ending to the run, and putting it in the error, are only tested.
-- If its layout passes, neighbours touch without overlapping. The bays on either side of a corner bay are neighbours too.
-- If its layout passes, it gets a list unless it has a stock that's too short, in one of two ways:
-  - No tube is at least 0.2 m longer than the width. The error points to `stock`.
-  - Otherwise, no tube is at least 0.2 m longer than some bay. The error points to the first such bay.
-
-Proved, for every run that gets a list:
-
-- One standard is counted for each place where any bay has a corner, however many bays meet there. It reaches from the ground to the highest top lift of the bays that stand on it, whichever lifts they start at.
-- Each bay gets two ledgers of its own length at each lift that it has, and none where it's open. A corner bay has every lift up to its top.
-- Each bay gets two transoms at each lift that it has. Where a bay and the next have the same lift, one is taken off as shared, including at corners and where the run closes. That the two bays need it in the same place is only tested.
-
-Proved, for every run that has a stock and gets a list:
-
-- Every standard's tubes are lengths in stock, and reach its full height. No fewer tubes would, and no set of as many with less total length. Which of the sets that still tie is taken is only tested.
-- Every ledger and transom is one tube, the shortest in stock that has 0.2 m to spare.
-- The load has exactly the tubes, base plates, sleeves and couplers of the counted parts, so a shared piece is loaded once.
-
-Proved, for any load: its weight is the exact total, rounded up to a whole kilogram.
-
-Proved of the command:
-
-- Apart from `--help`, all that it writes to standard output is one list, for a job that passed every check.
-- For every job that it reads, it either tries to write the list, or prints the error for that job's mistake and exits with 1.
-- Once it has accepted its command line, it exits with 0 exactly when the list has been written.
-
-Only tested:
-
-- **Reading the notation,** with its nested repeats, its ranges of lifts, its stock, its limits and the spots of its mistakes. A second reader (src/reference.tests) has to give the same run or the same spot, on generated and damaged jobs. Just two small steps of reading are proved: a repeat gives exactly its copies or fails at the limit of 100,000, and joining returns to their bays loses and reorders nothing.
-- **Turning the counts, the load and the weight into the printed list, and the reason given for a refused layout or stock.** A model that erects and loads a scaffold piece by piece (src/model.tests) has to give the same words, to the millimetre.
-- **The endings that an error offers.** Generated runs are written out again with each ending, and the error has to offer just those that get a list.
-- **The tube that an error asks for.** For every bay length and width, stocking that tube, or keeping to the limit that's given, has to get a list.
-- **Ties between sets of tubes for a standard.** That model tries every set, and has to choose the same one.
-- **An error's line, column and underline,** on damaged jobs. A number that's left out has to be reported at the gap, and whatever an error says it expected has to be allowed there. The words for a byte that isn't UTF-8 are tried with every such byte, and those for a length that's too large with up to 60 digits. The rest of the wording, and how a long line is cut, are tested only on examples.
-- **Reading all of a file or a pipe,** with a job of 100,000 lines.
-- **Speed,** with the largest jobs packed into stairs, rows and spirals, and in 1,000 heights from 20 lengths of tube (test/speed.sh).
+- **A layout is refused in just two cases.** If the run says `close` and doesn't end at its start, the error points to `close`. Otherwise, if two bays that aren't neighbours are less than 0.05 m apart, it points to the first bay or return that runs into an earlier one. That gap is measured square to the walls, between the centres of tubes, and doesn't allow for tube ends that stick out.
+- **Neighbours touch without overlapping** in a layout that passes. The bays on either side of a corner bay are neighbours too.
+- **An ending that's picked for a refused layout gives a run whose layout passes.** The program checks that every time, by laying the run out again.
+- **A run whose layout passes gets a list, unless it has a stock that's too short.** If no tube is at least 0.2 m longer than the width, the error points to `stock`. Otherwise, if none is at least 0.2 m longer than some bay, it points to the first such bay.
+- **One standard is counted for each place where any bay has a corner,** however many bays meet there. It reaches from the ground to the highest top lift of the bays that stand on it, whichever lifts they start at.
+- **Each bay gets two ledgers of its own length at each lift that it has,** and none where it's open. A corner bay has every lift up to its top.
+- **Each bay gets two transoms at each lift that it has.** Where a bay and the next have the same lift, one is taken off as shared, including at corners and where the run closes.
+- **Every standard's tubes are lengths in stock, and reach its full height.** No fewer tubes would, and no set of as many with less total length.
+- **Every ledger and transom is one tube,** the shortest in stock that has 0.2 m to spare.
+- **The load has exactly the tubes and fittings of the counted parts,** so a shared piece is loaded once. Its weight is the exact total, rounded up to a whole kilogram.
+- **The command writes at most one list, for a job that passed every check.** Apart from `--help`, nothing else goes to standard output.
+- **Every job that's read gets an answer.** The command either tries to write the list, or prints the error for that job's mistake and exits with 1. Once it has accepted its command line, it exits with 0 exactly when the list has been written.
+- **Two small steps of reading a job are right.** A repeat gives exactly its copies or fails at the limit of 100,000, and joining returns to their bays loses and reorders nothing.
 
 To check what the proofs say, read the definitions that they use, which share no logic with the code. src/ground.stet says where each bay's standards stand and which lifts it has. The rest are at the ends of src/parts.stet, src/stacks.stet, src/yard.stet and src/load.stet.
+
+## What's only tested
+
+- **The notation is read as it's described above,** with its nested repeats, its ranges of lifts, its stock, its limits and the spots of its mistakes. A second reader (src/reference.tests) has to give the same run or the same spot, on generated and damaged jobs.
+- **The printed list gives the counts, the load and the weight, and a refused layout or stock is given the right reason.** A model that erects and loads a scaffold piece by piece (src/model.tests) has to give the same words, to the millimetre.
+- **Two bays need their shared transom in the same place.** The model only counts two pieces as one if they're in the same place.
+- **A tie between sets of tubes for a standard is broken as described above.** The model tries every set, and has to choose the same one.
+- **An error offers just the endings that work,** such as `L close`. Generated runs are written out again with each ending, which tests how the program adds an ending to a run, and how it words one.
+- **The tube that an error asks for cures it.** For every bay length and width, stocking that tube, or keeping to the limit that's given, has to get a list.
+- **An error has the right line, column and underline,** on damaged jobs. A number that's left out has to be reported at the gap, and whatever an error says it expected has to be allowed there.
+- **An error has the right words.** Those for a byte that isn't UTF-8 are tried with every such byte, and those for a length that's too large with up to 60 digits. The rest of the wording, and how a long line is cut, are tried on examples.
+- **All of a file or a pipe is read.** That's tried with a job of 100,000 lines.
+- **The largest jobs are quick.** They're packed into stairs, rows and spirals, and built in 1,000 heights from 20 lengths of tube.
+
+## Changing the program
+
+`parts_list_for` in src/main.stet takes a job through each stage, so start reading there. A change has to pass `stet prove --thorough`, and then `stet test --thorough --scripts`.
+
+| A test of | Goes in |
+|-|-|
+| one rule, or a whole list that shows it | the .tests file beside the module that has the rule, such as src/yard.tests |
+| the command's arguments, streams and exit codes | src/main.tests |
+| generated runs against the model | src/drawn_runs.tests |
+| jobs with damaged bytes | src/damaged_jobs.tests |
+| taking an error's advice | src/advice.tests |
+| the built program's largest jobs and its speed | test/run.sh and test/speed.sh |
+
+The helpers that tests share are in src/answers.tests and src/generators.tests.
