@@ -142,7 +142,7 @@ It exits with 0 for a list, 1 for a mistake in the job, 2 for a wrong option or 
 
 ## What's proved
 
-A rule that's proved holds for every run, while one that's only tested has been tried on some. The proofs begin once a job has been read into a run, and end with its counts and its load. They don't rule out a crash, since arithmetic and indexes that aren't proved safe are checked as the program runs. Here "bay" includes corner bays.
+A rule that's proved holds for every run, while one that's only tested has been tried on some. The proofs begin once a job has been read into a run, and end with its counts and its load. They don't rule out a crash, since arithmetic and indexes that aren't proved safe are checked as the program runs. Here "bay" includes corner bays, and the rules on counts and tubes are for a run that gets a list.
 
 - **A layout is refused in just two cases.** If the run says `close` and doesn't end at its start, the error points to `close`. Otherwise, if two bays that aren't neighbours are less than 0.05 m apart, it points to the first bay or return that runs into an earlier one. That gap is measured square to the walls, between the centres of tubes, and doesn't allow for tube ends that stick out.
 - **Neighbours touch without overlapping** in a layout that passes. The bays on either side of a corner bay are neighbours too.
